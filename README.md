@@ -1,0 +1,3 @@
+# lookahead
+
+A Stet package that searches turn-taking games with three or more players and separate scores.

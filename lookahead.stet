@@ -1,0 +1,3 @@
+// Searches turn-taking games with three or more players and separate scores.
+
+pub module
