@@ -1,3 +1,65 @@
 // Searches turn-taking games with three or more players and separate scores.
 
 pub module
+
+part src/search
+
+// Players are numbered from 0, in the order of their scores.
+pub type Player = Int
+
+// A position in your game. Each member must give the same answer whenever it's asked.
+pub trait Game: Owned + Copy {
+  type Move: Owned + Copy
+
+  // The legal moves, or none once the game is over. A player who has to pass needs a move for that.
+  moves(self) -> List<Self.Move> uses nothing
+
+  // The position that one of those moves leads to.
+  after(self, move: Self.Move) -> Self uses nothing
+
+  // Who moves next. This is only asked of a position that has moves.
+  turn(self) -> Player uses nothing
+
+  // One score for each player, where more is better. Before the game is over, it's your estimate.
+  scores(self) -> List<Int> uses nothing
+}
+
+pub data Step<Move: Owned> { player: Player, move: Move }
+
+pub data Advice<Move: Owned> {
+  // The moves that the players are expected to make, starting with the one that's advised.
+  line: List<Step<Move>>,
+  // Each player's score at the end of the line.
+  scores: List<Int>,
+}
+
+// The move to make now, or none if the game is over or the depth was 0.
+pub fn Advice.move<Move: Owned + Copy>(self) -> Move? { @line.first()?.move }
+
+pub type Problem = no_such_player(Player) | wrong_score_count(List<Int>)
+
+Problem is Shown {
+  fn text(self) -> Text {
+    match self {
+      :no_such_player(player) => "the game has no player {player}"
+      :wrong_score_count(scores) => "the scores {scores} aren't one for each player"
+    }
+  }
+}
+
+// Looks `depth` moves ahead, counting every player's moves, and says what's expected to happen if
+// each player wants the highest score for themselves.
+pub fn advise<G: Game>(game: G, depth: Size) -> Advice<G.Move> fails Problem {
+  search = Search { player_count: game.scores().size }
+  var position = copy game, line = List<Step<G.Move>>()
+  for played in 0..depth {
+    moves = position.moves()
+    if moves.is_empty() { break }
+    player = search.mover(position)
+    move = moves[search.best_move(position, moves, depth - played).index]
+    line.push(Step { player, move })
+    position = position.after(move)
+  }
+
+  Advice { line, scores: search.score(position) }
+}

@@ -1,0 +1,44 @@
+// The walk over the game's tree.
+
+part of lookahead
+
+type Search { player_count: Size }
+
+// A move, by its place in the list, and the scores that it's expected to end in.
+type Candidate { index: Size, scores: List<Int> }
+
+fn Search.mover<G: Game>(self, position: G) -> Player fails Problem {
+  player = position.turn()
+  if not 0 <= player < @player_count { fail :no_such_player(player) }
+  player
+}
+
+fn Search.score<G: Game>(self, position: G) -> List<Int> fails Problem {
+  scores = position.scores()
+  if scores.size != @player_count { fail :wrong_score_count(scores) }
+  scores
+}
+
+// The scores that play from a position is expected to end in.
+fn Search.outcome<G: Game>(self, position: G, depth: Size) -> List<Int> fails Problem {
+  claim terminates
+
+  if depth == 0 { return @score(position) }
+  moves = position.moves()
+  if moves.is_empty() { return @score(position) }
+  @best_move(position, moves, depth).scores
+}
+
+fn Search.best_move<G: Game>(self, position: G, moves: [G.Move], depth: Size) -> Candidate
+    fails Problem {
+  require depth > 0, moves.size > 0
+
+  player = @mover(position)
+  var best = Candidate { index: 0, scores: @outcome(position.after(moves[0]), depth - 1) }
+  for index in 1..moves.size {
+    scores = @outcome(position.after(moves[index]), depth - 1)
+    if scores[player] > best.scores[player] { best = Candidate { index, scores } }
+  }
+
+  best
+}

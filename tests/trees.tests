@@ -1,0 +1,21 @@
+// Games that are written out as trees. A move is the number of a branch.
+import lookahead { Advice, Game, Player }
+
+pub data Tree { player: Player, estimate: List<Int>, branches: List<Tree> }
+
+pub Tree is Game {
+  fn moves(self) -> List<Int> { List.filled_by(@branches.size, index => index) }
+  fn after(self, move: Int) -> Tree { @branches[move] }
+  fn turn(self) -> Player { @player }
+  fn scores(self) -> List<Int> { @estimate }
+}
+
+// Nobody has the turn in a finished game, so a search that asks whose it is will fail.
+pub fn end(scores: [Int]) -> Tree { Tree { player: -1, estimate: scores, branches: [] } }
+
+// The estimate is 0 for everyone.
+pub fn fork(player: Player, branches: [Tree]) -> Tree {
+  Tree { player, estimate: branches[0].estimate.map(_ => 0), branches }
+}
+
+pub fn moves_of(advice: Advice<Int>) -> List<Int> { advice.line.map(step => step.move) }
