@@ -2,7 +2,7 @@
 
 pub module
 
-part src/search
+part src/aims, src/search
 
 // Players are numbered from 0, in the order of their scores.
 pub type Player = Int
@@ -36,21 +36,28 @@ pub data Advice<Move: Owned> {
 // The move to make now, or none if the game is over or the depth was 0.
 pub fn Advice.move<Move: Owned + Copy>(self) -> Move? { @line.first()?.move }
 
-pub type Problem = no_such_player(Player) | wrong_score_count(List<Int>)
+pub type Problem =
+  | no_such_player(Player)
+  | in_two_teams(Player)
+  | wrong_stance_count(Int)
+  | wrong_score_count(List<Int>)
 
 Problem is Shown {
   fn text(self) -> Text {
     match self {
       :no_such_player(player) => "the game has no player {player}"
+      :in_two_teams(player) => "player {player} is in two teams"
+      :wrong_stance_count(count) => "{count} stances aren't one for each player"
       :wrong_score_count(scores) => "the scores {scores} aren't one for each player"
     }
   }
 }
 
-// Looks `depth` moves ahead, counting every player's moves, and says what's expected to happen if
-// each player wants the highest score for themselves.
-pub fn advise<G: Game>(game: G, depth: Size) -> Advice<G.Move> fails Problem {
-  search = Search { player_count: game.scores().size }
+// Looks `depth` moves ahead, counting every player's moves, and says what's expected to happen.
+pub fn advise<G: Game>(game: G, depth: Size, assumption: Assumption) -> Advice<G.Move>
+    fails Problem {
+  player_count = game.scores().size
+  search = Search { player_count, aims: Aims(assumption.stances(player_count)) }
   var position = copy game, line = List<Step<G.Move>>()
   for played in 0..depth {
     moves = position.moves()

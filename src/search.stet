@@ -2,14 +2,14 @@
 
 part of lookahead
 
-type Search { player_count: Size }
+type Search { player_count: Size, aims: Aims }
 
 // A move, by its place in the list, and the scores that it's expected to end in.
 type Candidate { index: Size, scores: List<Int> }
 
 fn Search.mover<G: Game>(self, position: G) -> Player fails Problem {
   player = position.turn()
-  if not 0 <= player < @player_count { fail :no_such_player(player) }
+  check_player(player, @player_count)
   player
 }
 
@@ -33,11 +33,13 @@ fn Search.best_move<G: Game>(self, position: G, moves: [G.Move], depth: Size) ->
     fails Problem {
   require depth > 0, moves.size > 0
 
-  player = @mover(position)
+  aim = @aims.aim_of[@mover(position)]
   var best = Candidate { index: 0, scores: @outcome(position.after(moves[0]), depth - 1) }
   for index in 1..moves.size {
     scores = @outcome(position.after(moves[index]), depth - 1)
-    if scores[player] > best.scores[player] { best = Candidate { index, scores } }
+    if @aims.worth(aim, scores) > @aims.worth(aim, best.scores) {
+      best = Candidate { index, scores }
+    }
   }
 
   best

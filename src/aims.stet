@@ -1,0 +1,98 @@
+// What each player is assumed to want.
+
+part of lookahead
+
+pub type Assumption =
+  // Each player wants the highest score for themselves.
+  | selfish
+  // This player is selfish, and all the others want only to lower that player's score.
+  | ganged_up(Player)
+  // Each team wants the highest sum of its members' scores. A player in no team is selfish.
+  | teams(List<List<Player>>)
+  // One stance for each player.
+  | mixed(List<Stance>)
+
+pub type Stance =
+  | selfish
+  // Allied with every player who has the same team number.
+  | team(Int)
+  // Wants only to lower this player's score, or their team's sum if they're in one.
+  | hostile_to(Player)
+
+// The players fall into sides, each of which is a team or a player who's in none. An aim is to
+// raise or to lower the sum of one side's scores.
+data Aim { side: Player, is_hostile: Bool }
+
+// Both lists are indexed by player. A side is named by its first member.
+type Aims { side_of: List<Player>, aim_of: List<Aim> }
+
+fn check_player(player: Player, player_count: Size) fails Problem {
+  if not 0 <= player < player_count { fail :no_such_player(player) }
+}
+
+fn Assumption.stances(self, player_count: Size) -> List<Stance> fails Problem {
+  match self {
+    :selfish => List.filled(player_count, Stance.selfish)
+    :ganged_up(victim) => {
+      check_player(victim, player_count)
+      var stances = List.filled(player_count, Stance.hostile_to(victim))
+      stances[victim] = :selfish
+      stances
+    }
+    :teams(teams) => team_stances(teams, player_count)
+    :mixed(stances) => {
+      if stances.size != player_count { fail :wrong_stance_count(stances.size) }
+      stances
+    }
+  }
+}
+
+fn team_stances(teams: [List<Player>], player_count: Size) -> List<Stance> fails Problem {
+  var stances = List.filled(player_count, Stance.selfish)
+  for number, members in teams {
+    for player in members {
+      check_player(player, player_count)
+      if stances[player] is :team(other) and other != number { fail :in_two_teams(player) }
+      stances[player] = :team(number)
+    }
+  }
+
+  stances
+}
+
+fn Aims.new(stances: [Stance]) -> Aims fails Problem {
+  var side_of = List<Player>(), first_members = Map<Int, Player>()
+  for player, stance in stances {
+    side = if stance is :team(number) {
+      first_members.get_or_insert(number, player)
+    } else {
+      player
+    }
+
+    side_of.push(side)
+  }
+
+  var aim_of = List<Aim>()
+  for player, stance in stances {
+    if stance is :hostile_to(victim) {
+      check_player(victim, stances.size)
+      aim_of.push(Aim { side: side_of[victim], is_hostile: true })
+    } else {
+      aim_of.push(Aim { side: side_of[player], is_hostile: false })
+    }
+  }
+
+  Aims { side_of, aim_of }
+}
+
+// How good some scores are for an aim. It's an i128 so that any Ints can be added and negated.
+fn Aims.worth(self, aim: Aim, scores: [Int]) -> i128 {
+  require scores.size == @side_of.size
+
+  var sum: i128 = 0
+  for player, side in @side_of {
+    if side == aim.side { sum += scores[player] }
+  }
+
+  if aim.is_hostile { -sum } else { sum }
+}
