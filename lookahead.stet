@@ -2,7 +2,7 @@
 
 pub module
 
-part src/aims, src/search
+part src/aims, src/ties, src/search
 
 // Players are numbered from 0, in the order of their scores.
 pub type Player = Int
@@ -54,13 +54,14 @@ Problem is Shown {
 }
 
 // Looks `depth` moves ahead, counting every player's moves, and says what's expected to happen.
-pub fn advise<G: Game>(game: G, depth: Size, assumption: Assumption) -> Advice<G.Move>
+pub fn advise<G: Game>(game: G, depth: Size, assumption: Assumption, ties: Ties) -> Advice<G.Move>
     fails Problem {
   player_count = game.scores().size
-  search = Search { player_count, aims: Aims(assumption.stances(player_count)) }
+  ties.check(player_count)
+  search = Search { player_count, aims: Aims(assumption.stances(player_count)), ties }
   var position = copy game, line = List<Step<G.Move>>()
   for played in 0..depth {
-    moves = position.moves()
+    moves = ties.ordered_moves(position)
     if moves.is_empty() { break }
     player = search.mover(position)
     move = moves[search.best_move(position, moves, depth - played).index]

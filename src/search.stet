@@ -2,7 +2,7 @@
 
 part of lookahead
 
-type Search { player_count: Size, aims: Aims }
+type Search { player_count: Size, aims: Aims, ties: Ties }
 
 // A move, by its place in the list, and the scores that it's expected to end in.
 type Candidate { index: Size, scores: List<Int> }
@@ -19,12 +19,19 @@ fn Search.score<G: Game>(self, position: G) -> List<Int> fails Problem {
   scores
 }
 
+// Whether a player would rather have one outcome than another that was found earlier.
+fn Search.prefers(self, player: Player, later: [Int], earlier: [Int]) -> Bool {
+  aim = @aims.aim_of[player]
+  gain = @aims.worth(aim, later) - @aims.worth(aim, earlier)
+  gain > 0 or (gain == 0 and @ties.prefers(player, later, earlier))
+}
+
 // The scores that play from a position is expected to end in.
 fn Search.outcome<G: Game>(self, position: G, depth: Size) -> List<Int> fails Problem {
   claim terminates
 
   if depth == 0 { return @score(position) }
-  moves = position.moves()
+  moves = @ties.ordered_moves(position)
   if moves.is_empty() { return @score(position) }
   @best_move(position, moves, depth).scores
 }
@@ -33,13 +40,11 @@ fn Search.best_move<G: Game>(self, position: G, moves: [G.Move], depth: Size) ->
     fails Problem {
   require depth > 0, moves.size > 0
 
-  aim = @aims.aim_of[@mover(position)]
+  player = @mover(position)
   var best = Candidate { index: 0, scores: @outcome(position.after(moves[0]), depth - 1) }
   for index in 1..moves.size {
     scores = @outcome(position.after(moves[index]), depth - 1)
-    if @aims.worth(aim, scores) > @aims.worth(aim, best.scores) {
-      best = Candidate { index, scores }
-    }
+    if @prefers(player, scores, best.scores) { best = Candidate { index, scores } }
   }
 
   best

@@ -7,36 +7,38 @@ fn deal() -> Tree {
 }
 
 test "a selfish player trusts a deal, and one who fears a gang doesn't" {
-  expect advise(deal(), 2, :selfish).scores == [5, 5, 0]
-  expect advise(deal(), 2, :ganged_up(0)).scores == [3, 3, 3]
+  expect advise(deal(), 2, :selfish, :first_listed).scores == [5, 5, 0]
+  expect advise(deal(), 2, :ganged_up(0), :first_listed).scores == [3, 3, 3]
 }
 
 test "the victim needn't be the player who moves first" {
-  expect moves_of(advise(deal(), 2, :ganged_up(2))) == [1, 0]
+  expect moves_of(advise(deal(), 2, :ganged_up(2), :first_listed)) == [1, 0]
 }
 
 test "a player gives up points for their team" {
-  expect moves_of(advise(deal(), 2, :teams([[1, 2]]))) == [0]
-  expect moves_of(advise(deal(), 2, :teams([[0], [2, 1]]))) == [0]
-  expect advise(deal(), 2, :teams([[0, 1, 2]])).scores == [0, 2, 9]
+  expect moves_of(advise(deal(), 2, :teams([[1, 2]]), :first_listed)) == [0]
+  expect moves_of(advise(deal(), 2, :teams([[0], [2, 1]]), :first_listed)) == [0]
+  expect advise(deal(), 2, :teams([[0, 1, 2]]), :first_listed).scores == [0, 2, 9]
 }
 
 test "stances can be mixed" {
-  expect moves_of(advise(deal(), 2, :mixed([:selfish, :hostile_to(0), :selfish]))) == [0]
-  expect moves_of(advise(deal(), 2, :mixed([:selfish, :hostile_to(2), :selfish]))) == [1, 0]
+  expect moves_of(advise(deal(), 2, :mixed([:selfish, :hostile_to(0), :selfish]), :first_listed))
+    == [0]
+  expect moves_of(advise(deal(), 2, :mixed([:selfish, :hostile_to(2), :selfish]), :first_listed))
+    == [1, 0]
 }
 
 test "hostility to a player in a team is hostility to the team" {
   game = fork(0, [end([0, 1, 9]), end([0, 4, 4])])
-  expect advise(game, 1, :mixed([:hostile_to(1), :selfish, :selfish])).move() == 0
-  expect advise(game, 1, :mixed([:hostile_to(1), :team(-7), :team(-7)])).move() == 1
+  expect advise(game, 1, :mixed([:hostile_to(1), :selfish, :selfish]), :first_listed).move() == 0
+  expect advise(game, 1, :mixed([:hostile_to(1), :team(-7), :team(-7)]), :first_listed).move() == 1
 }
 
 test "the largest and smallest scores can be added and negated" {
   (top, bottom) = (Int.max_value(), Int.min_value())
   game = fork(0, [end([top, top - 1, 0]), end([top, top, 0]), end([bottom, bottom, bottom])])
-  expect advise(game, 1, :teams([[0, 1]])).move() == 1
-  expect advise(game, 1, :ganged_up(2)).move() == 2
+  expect advise(game, 1, :teams([[0, 1]]), :first_listed).move() == 1
+  expect advise(game, 1, :ganged_up(2), :first_listed).move() == 2
 }
 
 test "an assumption about a player who doesn't exist is refused" {
@@ -47,10 +49,10 @@ test "an assumption about a player who doesn't exist is refused" {
     Assumption.mixed([:selfish, :selfish, :hostile_to(nobody)]),
   )
 
-  expect advise(deal(), 2, assumption) fails :no_such_player(nobody)
+  expect advise(deal(), 2, assumption, :first_listed) fails :no_such_player(nobody)
 }
 
 test "each player has exactly one stance" {
-  expect advise(deal(), 2, :teams([[0, 1], [1, 2]])) fails :in_two_teams(1)
-  expect advise(deal(), 2, :mixed([:selfish, :selfish])) fails :wrong_stance_count(2)
+  expect advise(deal(), 2, :teams([[0, 1], [1, 2]]), :first_listed) fails :in_two_teams(1)
+  expect advise(deal(), 2, :mixed([:selfish, :selfish]), :first_listed) fails :wrong_stance_count(2)
 }

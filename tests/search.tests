@@ -9,44 +9,50 @@ fn three_turns() -> Tree {
 }
 
 test "each player picks what's best for their own score" {
-  advice = advise(three_turns(), 3, :selfish)
+  advice = advise(three_turns(), 3, :selfish, :first_listed)
   expect advice.move() == 1 and advice.scores == [4, 4, 2]
   expect advice.line
     == [Step { player: 0, move: 1 }, Step { player: 1, move: 1 }, Step { player: 2, move: 1 }]
 }
 
 test "estimates are used where the depth runs out" {
-  advice = advise(three_turns(), 2, :selfish)
+  advice = advise(three_turns(), 2, :selfish, :first_listed)
   expect moves_of(advice) == [0, 1] and advice.scores == [2, 3, 5]
 }
 
 test "a depth past the end of the game costs nothing" {
-  expect advise(three_turns(), 1 << 56, :selfish).scores == [4, 4, 2]
+  expect advise(three_turns(), 1 << 56, :selfish, :first_listed).scores == [4, 4, 2]
 }
 
 test "a player may move twice in a row" {
   game = fork(2, [end([5, 5, 1]), fork(2, [end([9, 9, 0]), end([0, 0, 2])])])
-  expect moves_of(advise(game, 2, :selfish)) == [1, 1]
+  expect moves_of(advise(game, 2, :selfish, :first_listed)) == [1, 1]
 }
 
 test "there's no move in a finished game, or at depth 0" {
-  over = advise(end([1, 2, 3]), 5, :selfish)
+  over = advise(end([1, 2, 3]), 5, :selfish, :first_listed)
   expect over.move() is none and over.scores == [1, 2, 3]
-  shallow = advise(three_turns(), 0, :selfish)
+  shallow = advise(three_turns(), 0, :selfish, :first_listed)
   expect shallow.move() is none and shallow.scores == [0, 0, 0]
 }
 
 test "a turn that's nobody's is refused" {
   player = each(-1, 3)
   game = fork(0, [end([0, 0, 0]), fork(player, [end([1, 2, 3])])])
-  expect advise(game, 2, :selfish) fails :no_such_player(player)
+  expect advise(game, 2, :selfish, :first_listed) fails :no_such_player(player)
 }
 
 test "a position with too few or too many scores is refused" {
-  expect advise(fork(0, [end([0, 0, 0]), end([1, 2])]), 1, :selfish) fails :wrong_score_count([
-    1, 2,
-  ])
-  expect advise(fork(0, [end([0, 0, 0]), end([1, 2, 3, 4])]), 1, :selfish) fails :wrong_score_count(
-    _
-  )
+  expect advise(
+    fork(0, [end([0, 0, 0]), end([1, 2])]),
+    1,
+    :selfish,
+    :first_listed,
+  ) fails :wrong_score_count([1, 2])
+  expect advise(
+    fork(0, [end([0, 0, 0]), end([1, 2, 3, 4])]),
+    1,
+    :selfish,
+    :first_listed,
+  ) fails :wrong_score_count(_)
 }

@@ -1,0 +1,35 @@
+// How a player chooses among moves that are equally good for their aim.
+
+part of lookahead
+
+// Every player follows the same rule. If it leaves a tie, the first of those moves is played.
+pub type Ties =
+  | first_listed
+  | last_listed
+  // The move that ends in the highest score for this player.
+  | help(Player)
+  // The move that ends in the lowest score for this player.
+  | hurt(Player)
+  // The move that your function ranks highest, given who's moving and the scores that it ends in.
+  | ranked_by(fn(Player, [Int]) -> Int)
+
+fn Ties.check(self, player_count: Size) fails Problem {
+  if self is :help(player) | :hurt(player) { check_player(player, player_count) }
+}
+
+// Whether the rule prefers one outcome to an equally good one that was found earlier.
+fn Ties.prefers(self, mover: Player, later: [Int], earlier: [Int]) -> Bool {
+  match self {
+    :first_listed | :last_listed => false
+    :help(player) => later[player] > earlier[player]
+    :hurt(player) => later[player] < earlier[player]
+    :ranked_by(rank) => rank(mover, later) > rank(mover, earlier)
+  }
+}
+
+// A position's moves, with each one ahead of those that it beats in a dead heat.
+fn Ties.ordered_moves<G: Game>(self, position: G) -> List<G.Move> {
+  var moves = position.moves()
+  if self is :last_listed { moves.reverse() }
+  moves
+}
