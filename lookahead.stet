@@ -2,7 +2,7 @@
 
 pub module
 
-part src/aims, src/ties, src/search
+part src/aims, src/ties, src/search, src/kingmakers
 
 // Players are numbered from 0, in the order of their scores.
 pub type Player = Int
@@ -31,6 +31,8 @@ pub data Advice<Move: Owned> {
   line: List<Step<Move>>,
   // Each player's score at the end of the line.
   scores: List<Int>,
+  // The steps of the line at which an indifferent player decides someone else's score.
+  kingmakers: List<Kingmaker<Move>>,
 }
 
 // The move to make now, or none if the game is over or the depth was 0.
@@ -59,15 +61,27 @@ pub fn advise<G: Game>(game: G, depth: Size, assumption: Assumption, ties: Ties)
   player_count = game.scores().size
   ties.check(player_count)
   search = Search { player_count, aims: Aims(assumption.stances(player_count)), ties }
-  var position = copy game, line = List<Step<G.Move>>()
-  for played in 0..depth {
+  var position = copy game, line = List<Step<G.Move>>(), kingmakers = List<Kingmaker<G.Move>>()
+  for step in 0..depth {
     moves = ties.ordered_moves(position)
     if moves.is_empty() { break }
     player = search.mover(position)
-    move = moves[search.best_move(position, moves, depth - played).index]
-    line.push(Step { player, move })
-    position = position.after(move)
+
+    // A forced move needs no search.
+    var chosen = 0
+    if moves.size > 1 {
+      best = search.best_moves(position, player, moves, depth - step)
+      winner = ties.winner(player, best)
+      chosen = winner.index
+
+      var tied = best.map(each => Alternative { move: moves[each.index], scores: each.scores })
+      if ties is :last_listed { tied.reverse() }
+      if find_kingmaker(step, player, winner.scores, tied) is some(found) { kingmakers.push(found) }
+    }
+
+    line.push(Step { player, move: moves[chosen] })
+    position = position.after(moves[chosen])
   }
 
-  Advice { line, scores: search.score(position) }
+  Advice { line, scores: search.score(position), kingmakers }
 }

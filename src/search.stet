@@ -33,18 +33,38 @@ fn Search.outcome<G: Game>(self, position: G, depth: Size) -> List<Int> fails Pr
   if depth == 0 { return @score(position) }
   moves = @ties.ordered_moves(position)
   if moves.is_empty() { return @score(position) }
-  @best_move(position, moves, depth).scores
-}
-
-fn Search.best_move<G: Game>(self, position: G, moves: [G.Move], depth: Size) -> Candidate
-    fails Problem {
-  require depth > 0, moves.size > 0
 
   player = @mover(position)
-  var best = Candidate { index: 0, scores: @outcome(position.after(moves[0]), depth - 1) }
-  for index in 1..moves.size {
-    scores = @outcome(position.after(moves[index]), depth - 1)
-    if @prefers(player, scores, best.scores) { best = Candidate { index, scores } }
+  var best = @outcome(position.after(moves[0]), depth - 1)
+  for move in moves[1..] {
+    scores = @outcome(position.after(move), depth - 1)
+    if @prefers(player, scores, best) { best = scores }
+  }
+
+  best
+}
+
+// All the moves that are best for a player's aim, before the tie rule picks one.
+fn Search.best_moves<G: Game>(
+  self,
+  position: G,
+  player: Player,
+  moves: [G.Move],
+  depth: Size,
+) -> List<Candidate> fails Problem {
+  require depth > 0
+
+  aim = @aims.aim_of[player]
+  var best = List<Candidate>()
+  for index, move in moves {
+    scores = @outcome(position.after(move), depth - 1)
+    if best.first() is some(rival) {
+      gain = @aims.worth(aim, scores) - @aims.worth(aim, rival.scores)
+      if gain < 0 { continue }
+      if gain > 0 { best.clear() }
+    }
+
+    best.push(Candidate { index, scores })
   }
 
   best
