@@ -2,7 +2,7 @@
 
 pub module
 
-part src/aims, src/ties, src/search, src/kingmakers
+part src/aims, src/limits, src/ties, src/search, src/kingmakers
 
 // Players are numbered from 0, in the order of their scores.
 pub type Player = Int
@@ -22,6 +22,9 @@ pub trait Game: Owned + Copy {
 
   // One score for each player, where more is better. Before the game is over, it's your estimate.
   scores(self) -> List<Int> uses nothing
+
+  // What you can promise about those scores. This is only asked of the starting position.
+  limits(self) -> Limits uses nothing { Limits {} }
 }
 
 pub data Step<Move: Owned> { player: Player, move: Move }
@@ -43,6 +46,8 @@ pub type Problem =
   | in_two_teams(Player)
   | wrong_stance_count(Int)
   | wrong_score_count(List<Int>)
+  | outside_limits(List<Int>)
+  | impossible_limits
 
 Problem is Shown {
   fn text(self) -> Text {
@@ -51,6 +56,8 @@ Problem is Shown {
       :in_two_teams(player) => "player {player} is in two teams"
       :wrong_stance_count(count) => "{count} stances aren't one for each player"
       :wrong_score_count(scores) => "the scores {scores} aren't one for each player"
+      :outside_limits(scores) => "the scores {scores} are outside the game's limits"
+      :impossible_limits => "no scores could be within the game's limits"
     }
   }
 }
@@ -60,7 +67,8 @@ pub fn advise<G: Game>(game: G, depth: Size, assumption: Assumption, ties: Ties)
     fails Problem {
   player_count = game.scores().size
   ties.check(player_count)
-  search = Search { player_count, aims: Aims(assumption.stances(player_count)), ties }
+  aims = Aims(assumption.stances(player_count))
+  search = Search { bounds: Bounds(game.limits(), player_count), aims, ties }
   var position = copy game, line = List<Step<G.Move>>(), kingmakers = List<Kingmaker<G.Move>>()
   for step in 0..depth {
     moves = ties.ordered_moves(position)

@@ -2,20 +2,20 @@
 
 part of lookahead
 
-type Search { player_count: Size, aims: Aims, ties: Ties }
+type Search { bounds: Bounds, aims: Aims, ties: Ties }
 
 // A move, by its place in the list, and the scores that it's expected to end in.
 type Candidate { index: Size, scores: List<Int> }
 
 fn Search.mover<G: Game>(self, position: G) -> Player fails Problem {
   player = position.turn()
-  check_player(player, @player_count)
+  check_player(player, @bounds.player_count)
   player
 }
 
 fn Search.score<G: Game>(self, position: G) -> List<Int> fails Problem {
   scores = position.scores()
-  if scores.size != @player_count { fail :wrong_score_count(scores) }
+  @bounds.check(scores)
   scores
 }
 

@@ -1,13 +1,19 @@
 // Games that are written out as trees. A move is the number of a branch.
-import lookahead { Advice, Game, Player }
+import lookahead { Advice, Game, Limits, Player }
 
-pub data Tree { player: Player, estimate: List<Int>, branches: List<Tree> }
+pub data Tree {
+  player: Player,
+  estimate: List<Int>,
+  branches: List<Tree>,
+  promise: Limits = Limits {},
+}
 
 pub Tree is Game {
   fn moves(self) -> List<Int> { List.filled_by(@branches.size, index => index) }
   fn after(self, move: Int) -> Tree { @branches[move] }
   fn turn(self) -> Player { @player }
   fn scores(self) -> List<Int> { @estimate }
+  fn limits(self) -> Limits { @promise }
 }
 
 // Nobody has the turn in a finished game, so a search that asks whose it is will fail.
@@ -17,5 +23,7 @@ pub fn end(scores: [Int]) -> Tree { Tree { player: -1, estimate: scores, branche
 pub fn fork(player: Player, branches: [Tree]) -> Tree {
   Tree { player, estimate: branches[0].estimate.map(_ => 0), branches }
 }
+
+pub fn limited(tree: Tree, limits: Limits) -> Tree { Tree { ..tree, promise: limits } }
 
 pub fn moves_of(advice: Advice<Int>) -> List<Int> { advice.line.map(step => step.move) }

@@ -1,0 +1,42 @@
+// What the user promises about scores, and what follows from that.
+
+part of lookahead
+
+// Limits on the scores of every position at which the search may stop, whether the game is over
+// there or not. All four are inclusive.
+pub data Limits {
+  // These apply to each player's score.
+  lowest: Int = Int.min_value(),
+  highest: Int = Int.max_value(),
+  // These apply to the sum of all the players' scores.
+  lowest_total: Int? = none,
+  highest_total: Int? = none,
+}
+
+// Both ends are included. They're i128s so that any Ints can be added and negated.
+data Range { low: i128, high: i128 }
+
+fn Range.has(self, value: i128) -> Bool { @low <= value <= @high }
+
+// The limits of a game with a known number of players, with any that were left out filled in.
+type Bounds { player_count: Size, each: Range, total: Range }
+
+fn Bounds.new(limits: Limits, player_count: Size) -> Bounds fails Problem {
+  each = Range { low: limits.lowest, high: limits.highest }
+  var total = Range { low: each.low * player_count, high: each.high * player_count }
+  if limits.lowest_total is some(low) { total.low = max(total.low, low) }
+  if limits.highest_total is some(high) { total.high = min(total.high, high) }
+  if total.low > total.high { fail :impossible_limits }
+  Bounds { player_count, each, total }
+}
+
+fn Bounds.check(self, scores: [Int]) fails Problem {
+  if scores.size != @player_count { fail :wrong_score_count(scores) }
+  var total: i128 = 0
+  for score in scores {
+    if not @each.has(score) { fail :outside_limits(scores) }
+    total += score
+  }
+
+  if not @total.has(total) { fail :outside_limits(scores) }
+}
