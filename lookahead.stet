@@ -36,6 +36,8 @@ pub data Advice<Move: Owned> {
   scores: List<Int>,
   // The steps of the line at which an indifferent player decides someone else's score.
   kingmakers: List<Kingmaker<Move>>,
+  // How many times the search scored a position, as a measure of its work.
+  positions_scored: Int,
 }
 
 // The move to make now, or none if the game is over or the depth was 0.
@@ -63,13 +65,22 @@ Problem is Shown {
 }
 
 // Looks `depth` moves ahead, counting every player's moves, and says what's expected to happen.
-pub fn advise<G: Game>(game: G, depth: Size, assumption: Assumption, ties: Ties) -> Advice<G.Move>
-    fails Problem {
+//
+// Turning `prune` off gives the same advice more slowly, but tests every position that the search
+// could stop at against the game's limits.
+pub fn advise<G: Game>(
+  game: G,
+  depth: Size,
+  assumption: Assumption,
+  ties: Ties,
+  prune: Bool = true,
+) -> Advice<G.Move> fails Problem {
   player_count = game.scores().size
   ties.check(player_count)
   aims = Aims(assumption.stances(player_count))
-  search = Search { bounds: Bounds(game.limits(), player_count), aims, ties }
+  search = Search { bounds: Bounds(game.limits(), player_count), aims, ties, prune }
   var position = copy game, line = List<Step<G.Move>>(), kingmakers = List<Kingmaker<G.Move>>()
+  var scored = 0
   for step in 0..depth {
     moves = ties.ordered_moves(position)
     if moves.is_empty() { break }
@@ -78,7 +89,7 @@ pub fn advise<G: Game>(game: G, depth: Size, assumption: Assumption, ties: Ties)
     // A forced move needs no search.
     var chosen = 0
     if moves.size > 1 {
-      best = search.best_moves(position, player, moves, depth - step)
+      best = search.best_moves(position, player, moves, depth - step, edit scored)
       winner = ties.winner(player, best)
       chosen = winner.index
 
@@ -91,5 +102,6 @@ pub fn advise<G: Game>(game: G, depth: Size, assumption: Assumption, ties: Ties)
     position = position.after(moves[chosen])
   }
 
-  Advice { line, scores: search.score(position), kingmakers }
+  scores = search.score(position, edit scored)
+  Advice { line, scores, kingmakers, positions_scored: scored }
 }

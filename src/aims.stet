@@ -21,7 +21,7 @@ pub type Stance =
 
 // The players fall into sides, each of which is a team or a player who's in none. An aim is to
 // raise or to lower the sum of one side's scores.
-data Aim { side: Player, is_hostile: Bool }
+data Aim { side: Player, side_size: Size, is_hostile: Bool }
 
 // Both lists are indexed by player. A side is named by its first member.
 type Aims { side_of: List<Player>, aim_of: List<Aim> }
@@ -74,12 +74,11 @@ fn Aims.new(stances: [Stance]) -> Aims fails Problem {
 
   var aim_of = List<Aim>()
   for player, stance in stances {
-    if stance is :hostile_to(victim) {
-      check_player(victim, stances.size)
-      aim_of.push(Aim { side: side_of[victim], is_hostile: true })
-    } else {
-      aim_of.push(Aim { side: side_of[player], is_hostile: false })
-    }
+    subject = if stance is :hostile_to(victim) { victim } else { player }
+    check_player(subject, stances.size)
+    side = side_of[subject]
+    side_size = side_of.count(other => other == side)
+    aim_of.push(Aim { side, side_size, is_hostile: stance is :hostile_to(_) })
   }
 
   Aims { side_of, aim_of }

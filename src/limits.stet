@@ -18,6 +18,12 @@ data Range { low: i128, high: i128 }
 
 fn Range.has(self, value: i128) -> Bool { @low <= value <= @high }
 
+fn Range.negated(self) -> Range { Range { low: -@high, high: -@low } }
+
+fn Range.plus(self, other: Range) -> Range {
+  Range { low: @low + other.low, high: @high + other.high }
+}
+
 // The limits of a game with a known number of players, with any that were left out filled in.
 type Bounds { player_count: Size, each: Range, total: Range }
 
@@ -39,4 +45,28 @@ fn Bounds.check(self, scores: [Int]) fails Problem {
   }
 
   if not @total.has(total) { fail :outside_limits(scores) }
+}
+
+// What the scores of any `size` players can add up to.
+fn Bounds.of_group(self, size: Int) -> Range {
+  rest = @player_count - size
+  Range {
+    low: max(@each.low * size, @total.low - @each.high * rest),
+    high: min(@each.high * size, @total.high - @each.low * rest),
+  }
+}
+
+// What an outcome can be worth to an aim.
+fn Bounds.of_aim(self, aim: Aim) -> Range {
+  sum = @of_group(aim.side_size)
+  if aim.is_hostile { sum.negated() } else { sum }
+}
+
+// What one outcome's worth to two different aims can add up to. The narrower this is, the more one
+// aim's gain must be the other's loss.
+fn Bounds.of_both(self, first: Aim, second: Aim) -> Range {
+  if first.side == second.side { return Range { low: 0, high: 0 } }
+  if first.is_hostile != second.is_hostile { return @of_aim(first).plus(@of_aim(second)) }
+  sum = @of_group(first.side_size + second.side_size)
+  if first.is_hostile { sum.negated() } else { sum }
 }

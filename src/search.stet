@@ -1,8 +1,18 @@
 // The walk over the game's tree.
+//
+// A player who considers a move passes down a window, which is the range of worths that could still
+// affect the advice. The next player restates it in terms of their own aim, and stops as soon as
+// the outcome is sure to be outside it. Between two opposite aims nothing is lost in restating, so
+// this is alpha-beta pruning. Otherwise the window widens by all that the limits leave open, which
+// gives Korf's shallow pruning, and keeps a bound from reaching past a third player, where it isn't
+// sound.
 
 part of lookahead
 
-type Search { bounds: Bounds, aims: Aims, ties: Ties }
+type Search { bounds: Bounds, aims: Aims, ties: Ties, prune: Bool }
+
+// An outcome's scores, or just the side of the window that its worth is on.
+type Verdict = exact(List<Int>) | below | above
 
 // A move, by its place in the list, and the scores that it's expected to end in.
 type Candidate { index: Size, scores: List<Int> }
@@ -13,7 +23,8 @@ fn Search.mover<G: Game>(self, position: G) -> Player fails Problem {
   player
 }
 
-fn Search.score<G: Game>(self, position: G) -> List<Int> fails Problem {
+fn Search.score<G: Game>(self, position: G, edit scored: Int) -> List<Int> fails Problem {
+  scored += 1
   scores = position.scores()
   @bounds.check(scores)
   scores
@@ -26,45 +37,102 @@ fn Search.prefers(self, player: Player, later: [Int], earlier: [Int]) -> Bool {
   gain > 0 or (gain == 0 and @ties.prefers(player, later, earlier))
 }
 
-// The scores that play from a position is expected to end in.
-fn Search.outcome<G: Game>(self, position: G, depth: Size) -> List<Int> fails Problem {
+// Finds where play from a position leads, for the aim of the player who moved there.
+fn Search.probe<G: Game>(
+  self,
+  position: G,
+  depth: Size,
+  asker: Aim,
+  window: Range,
+  edit scored: Int,
+) -> Verdict fails Problem {
   claim terminates
 
-  if depth == 0 { return @score(position) }
+  if depth == 0 { return :exact(@score(position, edit scored)) }
   moves = @ties.ordered_moves(position)
-  if moves.is_empty() { return @score(position) }
+  if moves.is_empty() { return :exact(@score(position, edit scored)) }
 
   player = @mover(position)
-  var best = @outcome(position.after(moves[0]), depth - 1)
-  for move in moves[1..] {
-    scores = @outcome(position.after(move), depth - 1)
-    if @prefers(player, scores, best) { best = scores }
+  aim = @aims.aim_of[player]
+  if aim == asker {
+    return @best_outcome(position, player, moves, depth, window, edit scored)
   }
 
-  best
+  // What's too good for this player leaves too little for the asker, and the other way round.
+  restated = @bounds.of_both(asker, aim).plus(window.negated())
+  match @best_outcome(position, player, moves, depth, restated, edit scored) {
+    :exact(scores) => :exact(scores)
+    :below => :above
+    :above => :below
+  }
 }
 
-// All the moves that are best for a player's aim, before the tie rule picks one.
+// Finds the outcome that a player would choose. The window is in terms of their own aim.
+fn Search.best_outcome<G: Game>(
+  self,
+  position: G,
+  player: Player,
+  moves: [G.Move],
+  depth: Size,
+  window: Range,
+  edit scored: Int,
+) -> Verdict fails Problem {
+  require depth > 0
+
+  aim = @aims.aim_of[player]
+  ceiling = @bounds.of_aim(aim).high
+  var best: List<Int>? = none, wanted = window
+  for move in moves {
+    if wanted.low > ceiling { break }
+    match @probe(position.after(move), depth - 1, aim, wanted, edit scored) {
+      :below => {}
+      :above => return :above
+      :exact(scores) => {
+        worth = @aims.worth(aim, scores)
+        if worth > wanted.high { return :above }
+        if worth < wanted.low { continue }
+        if best is some(rival) and not @prefers(player, scores, rival) { continue }
+        best = scores
+        if @prune {
+          wanted.low = if @ties.can_overturn(aim) { worth } else { worth + 1 }
+        }
+      }
+    }
+  }
+
+  :exact(best else return :below)
+}
+
+// All the moves that are best for a player's aim, before the tie rule picks one. No tie is pruned
+// here, since it may make the player a kingmaker.
 fn Search.best_moves<G: Game>(
   self,
   position: G,
   player: Player,
   moves: [G.Move],
   depth: Size,
+  edit scored: Int,
 ) -> List<Candidate> fails Problem {
   require depth > 0
 
   aim = @aims.aim_of[player]
-  var best = List<Candidate>()
+  var best = List<Candidate>(), wanted = @bounds.of_aim(aim)
   for index, move in moves {
-    scores = @outcome(position.after(move), depth - 1)
+    scores = match @probe(position.after(move), depth - 1, aim, wanted, edit scored) {
+      :exact(found) => found
+      :below => continue
+      :above => panic("no outcome is worth more than the limits allow")
+    }
+
+    worth = @aims.worth(aim, scores)
     if best.first() is some(rival) {
-      gain = @aims.worth(aim, scores) - @aims.worth(aim, rival.scores)
-      if gain < 0 { continue }
-      if gain > 0 { best.clear() }
+      to_beat = @aims.worth(aim, rival.scores)
+      if worth < to_beat { continue }
+      if worth > to_beat { best.clear() }
     }
 
     best.push(Candidate { index, scores })
+    if @prune { wanted.low = worth }
   }
 
   best

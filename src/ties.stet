@@ -27,6 +27,17 @@ fn Ties.prefers(self, mover: Player, later: [Int], earlier: [Int]) -> Bool {
   }
 }
 
+// Whether the rule could prefer a later move that's exactly as good for an aim. If it could, such a
+// move mustn't be pruned.
+fn Ties.can_overturn(self, aim: Aim) -> Bool {
+  match self {
+    :first_listed | :last_listed => false
+    // If the aim is about that player alone, tied moves all give them the same score.
+    :help(player) | :hurt(player) => aim.side != player or aim.side_size != 1
+    :ranked_by(_) => true
+  }
+}
+
 // Picks one of some equally good moves.
 fn Ties.winner(self, mover: Player, tied: [Candidate]) -> Candidate {
   require tied.size > 0

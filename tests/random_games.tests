@@ -1,20 +1,58 @@
 // Compares the package with the model on random trees. Scores have few values, so ties are common.
-import lookahead { Assumption, Player, Stance, Ties, advise }
+import lookahead { Assumption, Limits, Player, Stance, Ties, advise }
 import random { Rng }
 import ./model { forecast, forecast_of }
-import ./trees { Tree }
+import ./trees { Tree, limited }
 
 const games_per_seed = 20
 
 data Trial { tree: Tree, players: Int, depth: Int, assumption: Assumption, ties: Ties }
 
-fn random_tree(edit rng: Rng, players: Int, spread: Int, height: Int) -> Tree {
+// Shares out points one at a time, often to the same player, so that scores reach the limits.
+fn random_scores(edit rng: Rng, players: Int, limits: Limits) -> List<Int> {
+  (low, high) =
+    (limits.lowest_total else panic("no total"), limits.highest_total else panic("no total"))
+  var scores = List.filled(players, limits.lowest), player = rng.below(players)
+  total = low + rng.below(high - low + 1)
+  while scores.sum() < total {
+    if rng.below(2) == 0 { player = rng.below(players) }
+    if scores[player] < limits.highest { scores[player] += 1 }
+  }
+
+  scores
+}
+
+fn random_tree(edit rng: Rng, players: Int, limits: Limits, height: Int) -> Tree {
   width = if height == 0 or rng.below(8) == 0 { 0 } else { 1 + rng.below(4) }
   Tree {
     player: rng.below(players),
-    estimate: List.filled_by(players, _ => rng.below(spread) - 1),
-    branches: List.filled_by(width, _ => random_tree(edit rng, players, spread, height - 1)),
+    estimate: random_scores(edit rng, players, limits),
+    branches: List.filled_by(width, _ => random_tree(edit rng, players, limits, height - 1)),
   }
+}
+
+// Half of these have a fixed total, which allows the most pruning.
+fn random_limits(edit rng: Rng, players: Int) -> Limits {
+  lowest = rng.below(7) - 3
+  spread = 1 + rng.below(8)
+  (first, second) = (rng.below(spread * players + 1), rng.below(spread * players + 1))
+  fewest = min(first, second)
+  most = if rng.below(2) == 0 { fewest } else { max(first, second) }
+  Limits {
+    lowest,
+    highest: lowest + spread,
+    lowest_total: lowest * players + fewest,
+    highest_total: lowest * players + most,
+  }
+}
+
+fn with_some_left_out(edit rng: Rng, limits: Limits) -> Limits {
+  var declared = limits
+  if rng.below(5) == 0 { declared.lowest = Int.min_value() }
+  if rng.below(5) == 0 { declared.highest = Int.max_value() }
+  if rng.below(5) == 0 { declared.lowest_total = none }
+  if rng.below(5) == 0 { declared.highest_total = none }
+  declared
 }
 
 fn random_stance(edit rng: Rng, players: Int) -> Stance {
@@ -53,9 +91,10 @@ fn random_ties(edit rng: Rng, players: Int) -> Ties {
 
 fn random_trial(edit rng: Rng) -> Trial {
   players = 1 + rng.below(5)
-  spread = 2 + rng.below(8)
+  limits = random_limits(edit rng, players)
+  tree = random_tree(edit rng, players, limits, 5)
   Trial {
-    tree: random_tree(edit rng, players, spread, 5),
+    tree: limited(tree, with_some_left_out(edit rng, limits)),
     players,
     depth: 1 + rng.below(6),
     assumption: random_assumption(edit rng, players),
@@ -63,12 +102,15 @@ fn random_trial(edit rng: Rng) -> Trial {
   }
 }
 
-test "the line, the scores and the kingmakers are the model's" (seed: u64) {
+test "the line, the scores and the kingmakers are the model's, pruned or not" (seed: u64) {
   var rng = random.new(seed)
   for _ in 0..games_per_seed {
     Trial { tree, depth, assumption, ties, .. } = random_trial(edit rng)
     expected = forecast(tree, depth, assumption, ties)
-    expect forecast_of(advise(tree, depth, assumption, ties)) == expected
+    pruned = advise(tree, depth, assumption, ties)
+    unpruned = advise(tree, depth, assumption, ties, prune: false)
+    expect forecast_of(pruned) == expected and forecast_of(unpruned) == expected
+    expect pruned.positions_scored <= unpruned.positions_scored
   }
 }
 
@@ -80,5 +122,15 @@ test "nobody does better against a gang than among selfish players" (seed: u64) 
     for victim in 0..players {
       expect advise(tree, depth, :ganged_up(victim), ties).scores[victim] <= selfish.scores[victim]
     }
+  }
+}
+
+// The advice means little then, but the caller mustn't get a panic.
+test "wrong limits give advice, or a failure that shows scores outside them" (seed: u64) {
+  var rng = random.new(seed)
+  for _ in 0..games_per_seed {
+    Trial { tree, players, depth, assumption, ties } = random_trial(edit rng)
+    wrong = limited(tree, random_limits(edit rng, players))
+    _ = advise(wrong, depth, assumption, ties) catch :outside_limits(_) { continue }
   }
 }
