@@ -89,11 +89,12 @@ pub fn advise<G: Game>(
     // A forced move needs no search.
     var chosen = 0
     if moves.size > 1 {
-      best = search.best_moves(position, player, moves, depth - step, edit scored)
-      winner = ties.winner(player, best)
+      choice = search.choose(position, player, moves, depth - step, edit scored)
+      winner = choice.tied[choice.winner]
       chosen = winner.index
 
-      var tied = best.map(each => Alternative { move: moves[each.index], scores: each.scores })
+      var tied =
+        choice.tied.map(each => Alternative { move: moves[each.index], scores: each.scores })
       if ties is :last_listed { tied.reverse() }
       if find_kingmaker(step, player, winner.scores, tied) is some(found) { kingmakers.push(found) }
     }

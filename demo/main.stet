@@ -18,7 +18,7 @@ Coins is Game {
   }
 
   fn after(self, move: End) -> Coins {
-    var row = @row, purses = @purses
+    var row = copy @row, purses = copy @purses
     purses[@player] += row.remove(if move is :left { 0 } else { row.size - 1 })
     Coins { row, purses, player: (@player + 1) % purses.size }
   }

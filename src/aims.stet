@@ -60,18 +60,14 @@ fn team_stances(teams: [List<Player>], player_count: Size) -> List<Stance> fails
   stances
 }
 
+// The first player on the same side as this one, who may be the player themselves.
+fn first_ally(stances: [Stance], player: Player) -> Player {
+  if stances[player] is not :team(_) { return player }
+  stances.find(stances[player]) else panic("a player is in their own team")
+}
+
 fn Aims.new(stances: [Stance]) -> Aims fails Problem {
-  var side_of = List<Player>(), first_members = Map<Int, Player>()
-  for player, stance in stances {
-    side = if stance is :team(number) {
-      first_members.get_or_insert(number, player)
-    } else {
-      player
-    }
-
-    side_of.push(side)
-  }
-
+  side_of = List.filled_by(stances.size, player => first_ally(stances, player))
   var aim_of = List<Aim>()
   for player, stance in stances {
     subject = if stance is :hostile_to(victim) { victim } else { player }

@@ -14,6 +14,9 @@ type Search { bounds: Bounds, aims: Aims, ties: Ties, prune: Bool }
 // An outcome's scores, or just the side of the window that its worth is on.
 type Verdict = exact(List<Int>) | below | above
 
+// All the moves that are best for a player's aim, and which of them the tie rule picks.
+type Choice { tied: List<Candidate>, winner: Size }
+
 // A move, by its place in the list, and the scores that it's expected to end in.
 type Candidate { index: Size, scores: List<Int> }
 
@@ -47,6 +50,7 @@ fn Search.probe<G: Game>(
   edit scored: Int,
 ) -> Verdict fails Problem {
   claim terminates
+  decreases (depth, 1)
 
   if depth == 0 { return :exact(@score(position, edit scored)) }
   moves = @ties.ordered_moves(position)
@@ -55,6 +59,7 @@ fn Search.probe<G: Game>(
   player = @mover(position)
   aim = @aims.aim_of[player]
   if aim == asker {
+    // allow(deep-input): it goes no deeper than the depth that the caller asked for.
     return @best_outcome(position, player, moves, depth, window, edit scored)
   }
 
@@ -78,6 +83,7 @@ fn Search.best_outcome<G: Game>(
   edit scored: Int,
 ) -> Verdict fails Problem {
   require depth > 0
+  decreases (depth, 0)
 
   aim = @aims.aim_of[player]
   ceiling = @bounds.of_aim(aim).high
@@ -103,20 +109,20 @@ fn Search.best_outcome<G: Game>(
   :exact(best else return :below)
 }
 
-// All the moves that are best for a player's aim, before the tie rule picks one. No tie is pruned
-// here, since it may make the player a kingmaker.
-fn Search.best_moves<G: Game>(
+// Makes a choice on the expected line. No tie is pruned here, since it may make the player a
+// kingmaker.
+fn Search.choose<G: Game>(
   self,
   position: G,
   player: Player,
   moves: [G.Move],
   depth: Size,
   edit scored: Int,
-) -> List<Candidate> fails Problem {
+) -> Choice fails Problem {
   require depth > 0
 
   aim = @aims.aim_of[player]
-  var best = List<Candidate>(), wanted = @bounds.of_aim(aim)
+  var tied = List<Candidate>(), winner = 0, wanted = @bounds.of_aim(aim)
   for index, move in moves {
     scores = match @probe(position.after(move), depth - 1, aim, wanted, edit scored) {
       :exact(found) => found
@@ -125,15 +131,20 @@ fn Search.best_moves<G: Game>(
     }
 
     worth = @aims.worth(aim, scores)
-    if best.first() is some(rival) {
+    if tied.get(winner) is some(rival) {
       to_beat = @aims.worth(aim, rival.scores)
       if worth < to_beat { continue }
-      if worth > to_beat { best.clear() }
+      if worth > to_beat {
+        tied.clear()
+        winner = 0
+      } else if @ties.prefers(player, scores, rival.scores) {
+        winner = tied.size
+      }
     }
 
-    best.push(Candidate { index, scores })
+    tied.push(Candidate { index, scores })
     if @prune { wanted.low = worth }
   }
 
-  best
+  Choice { tied, winner }
 }

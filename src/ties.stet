@@ -38,18 +38,6 @@ fn Ties.can_overturn(self, aim: Aim) -> Bool {
   }
 }
 
-// Picks one of some equally good moves.
-fn Ties.winner(self, mover: Player, tied: [Candidate]) -> Candidate {
-  require tied.size > 0
-
-  var best = 0
-  for at in 1..tied.size {
-    if @prefers(mover, tied[at].scores, tied[best].scores) { best = at }
-  }
-
-  tied[best]
-}
-
 // A position's moves, with each one ahead of those that it beats in a dead heat.
 fn Ties.ordered_moves<G: Game>(self, position: G) -> List<G.Move> {
   var moves = position.moves()
