@@ -25,6 +25,8 @@ data Aim { side: Player, side_size: Size, is_hostile: Bool }
 
 // Both lists are indexed by player. A side is named by its first member.
 type Aims { side_of: List<Player>, aim_of: List<Aim> }
+  claim @aim_of.size == @side_of.size
+  claim every aim in @aim_of { @has(aim) }
 
 fn check_player(player: Player, player_count: Size) fails Problem {
   if not 0 <= player < player_count { fail :no_such_player(player) }
@@ -83,9 +85,12 @@ fn Aims.new(stances: [Stance]) -> Aims fails Problem {
 // How good some scores are for an aim. It's an i128 so that any Ints can be added and negated.
 fn Aims.worth(self, aim: Aim, scores: [Int]) -> i128 {
   require scores.size == @side_of.size
+  claim result == @value(aim, scores)
 
   var sum: i128 = 0
   for player, side in @side_of {
+    invariant sum == side_sum(@side_of, aim.side, scores, player)
+
     if side == aim.side { sum += scores[player] }
   }
 

@@ -37,6 +37,8 @@ fn Bounds.new(limits: Limits, player_count: Size) -> Bounds fails Problem {
 }
 
 fn Bounds.check(self, scores: [Int]) fails Problem {
+  claim succeeds == @allows(scores)
+
   if scores.size != @player_count { fail :wrong_score_count(scores) }
   var total: i128 = 0
   for score in scores {

@@ -10,6 +10,7 @@
 part of lookahead
 
 type Search { bounds: Bounds, aims: Aims, ties: Ties, prune: Bool }
+  claim @aims.side_of.size == @bounds.player_count
 
 // An outcome's scores, or just the side of the window that its worth is on.
 type Verdict = exact(List<Int>) | below | above
@@ -35,6 +36,8 @@ fn Search.score<G: Game>(self, position: G, edit scored: Int) -> List<Int> fails
 
 // Whether a player would rather have one outcome than another that was found earlier.
 fn Search.prefers(self, player: Player, later: [Int], earlier: [Int]) -> Bool {
+  claim result == beats(@aims, @ties, player, later, earlier)
+
   aim = @aims.aim_of[player]
   gain = @aims.worth(aim, later) - @aims.worth(aim, earlier)
   gain > 0 or (gain == 0 and @ties.prefers(player, later, earlier))
@@ -49,6 +52,14 @@ fn Search.probe<G: Game>(
   window: Range,
   edit scored: Int,
 ) -> Verdict fails Problem {
+  proved require @aims.has(asker)
+
+  spec truth = ending(@aims, @ties, position, depth).scores()
+
+  claim if @bounds.hold_for(position, depth) {
+    succeeds and result.is_true_of(truth, @aims.value(asker, truth), window)
+  }
+
   claim terminates
   decreases (depth, 1)
 
@@ -61,6 +72,11 @@ fn Search.probe<G: Game>(
   if aim == asker {
     // allow(deep-input): it goes no deeper than the depth that the caller asked for.
     return @best_outcome(position, player, moves, depth, window, edit scored)
+  }
+
+  proof if @bounds.hold_for(position, depth) {
+    outcome_is_allowed(@bounds, @aims, @ties, position, depth)
+    values_are_limited(@bounds, @aims, asker, aim, truth)
   }
 
   // What's too good for this player leaves too little for the asker, and the other way round.
@@ -83,13 +99,66 @@ fn Search.best_outcome<G: Game>(
   edit scored: Int,
 ) -> Verdict fails Problem {
   require depth > 0
+  proved require player == position.turn(), 0 <= player < @bounds.player_count
+  proved require moves.size > 0, identical(moves, @ties.in_order(position))
+
+  spec is_sound = @bounds.hold_for(position, depth)
+  spec truth = ending(@aims, @ties, position, depth).scores()
+
+  claim if is_sound {
+    succeeds and result.is_true_of(truth, @aims.value(@aims.aim_of[player], truth), window)
+  }
+
   decreases (depth, 0)
 
   aim = @aims.aim_of[player]
   ceiling = @bounds.of_aim(aim).high
   var best: List<Int>? = none, wanted = window
-  for move in moves {
-    if wanted.low > ceiling { break }
+  for index, move in moves {
+    spec leader = ending_after(
+      @aims,
+      @ties,
+      position,
+      depth,
+      best_index(@aims, @ties, position, depth, index),
+    ).scores()
+
+    invariant wanted.high == window.high, wanted.low >= window.low
+    invariant if is_sound {
+      if best is some(found) {
+        index > 0
+          and found == leader
+          and @bounds.allows(found)
+          and @aims.value(aim, leader) >= window.low
+          and wanted.low <= @aims.value(aim, leader) + if @ties.can_overturn(aim) { 0 } else { 1 }
+      } else {
+        wanted.low == window.low and (index == 0 or @aims.value(aim, leader) < window.low)
+      }
+    }
+
+    spec next = ending_after(@aims, @ties, position, depth, index).scores()
+    proof if is_sound {
+      holds_after(@bounds, @ties, position, depth, index)
+      outcome_is_allowed(@bounds, @aims, @ties, position.after(move), depth - 1)
+      prove next == ending(@aims, @ties, position.after(move), depth - 1).scores()
+      value_is_limited(@bounds, @aims, aim, next)
+      best_is_highest(@aims, @ties, position, depth, index, moves.size)
+      if best is not none { tie_stands(@aims, @ties, player, next, leader) }
+    }
+
+    if wanted.low > ceiling {
+      proof if is_sound {
+        outcome_is_allowed(@bounds, @aims, @ties, position, depth)
+        value_is_limited(@bounds, @aims, aim, truth)
+        if best is not none {
+          value_is_limited(@bounds, @aims, aim, leader)
+          ceiling_stands(@bounds, @aims, @ties, position, depth, index, moves.size)
+        }
+      }
+
+      break
+    }
+
     match @probe(position.after(move), depth - 1, aim, wanted, edit scored) {
       :below => {}
       :above => return :above

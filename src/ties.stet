@@ -19,6 +19,8 @@ fn Ties.check(self, player_count: Size) fails Problem {
 
 // Whether the rule prefers one outcome to an equally good one that was found earlier.
 fn Ties.prefers(self, mover: Player, later: [Int], earlier: [Int]) -> Bool {
+  claim result == (@rank(mover, later) > @rank(mover, earlier))
+
   match self {
     :first_listed | :last_listed => false
     :help(player) => later[player] > earlier[player]
@@ -40,6 +42,8 @@ fn Ties.can_overturn(self, aim: Aim) -> Bool {
 
 // A position's moves, with each one ahead of those that it beats in a dead heat.
 fn Ties.ordered_moves<G: Game>(self, position: G) -> List<G.Move> {
+  claim identical(result, @in_order(position))
+
   var moves = position.moves()
   if self is :last_listed { moves.reverse() }
   moves
