@@ -76,34 +76,57 @@ pub fn advise<G: Game>(
   ties: Ties,
   prune: Bool = true,
 ) -> Advice<G.Move> fails Problem {
-  player_count = game.scores().size
-  ties.check(player_count)
-  aims = Aims(assumption.stances(player_count))
-  search = Search { bounds: Bounds(game.limits(), player_count), aims, ties, prune }
+  Search(game, assumption, ties, prune).advice(game, depth)
+}
+
+// Plays out the expected line, with a search at each step. Each of those is a move shallower than
+// the last, so they add little, and the search itself never has to build a line.
+fn Search.advice<G: Game>(self, game: G, depth: Size) -> Advice<G.Move> fails Problem {
+  spec is_sound = @bounds.hold_for(game, depth)
+
+  claim if is_sound {
+    succeeds
+      and identical(result.line, line_to_ending(@aims, @ties, game, depth))
+      and result.scores == ending(@aims, @ties, game, depth).scores()
+  }
+
   var position = copy game, line = List<Step<G.Move>>(), kingmakers = List<Kingmaker<G.Move>>()
   var scored = 0
   for step in 0..depth {
-    moves = ties.ordered_moves(position)
-    if moves.is_empty() { break }
-    player = search.mover(position)
+    invariant if is_sound {
+      @bounds.hold_for(position, depth - step)
+        and identical(
+          ending(@aims, @ties, position, depth - step),
+          ending(@aims, @ties, game, depth),
+        )
+        and identical(
+          line + line_to_ending(@aims, @ties, position, depth - step),
+          line_to_ending(@aims, @ties, game, depth),
+        )
+    }
 
-    // A forced move needs no search.
+    moves = @ties.ordered_moves(position)
+    if moves.is_empty() { break }
+    player = @mover(position)
+
+    // A forced move needs no @
     var chosen = 0
     if moves.size > 1 {
-      choice = search.choose(position, player, moves, depth - step, edit scored)
+      choice = @choose(position, player, moves, depth - step, edit scored)
       winner = choice.tied[choice.winner]
       chosen = winner.index
 
       var tied =
         choice.tied.map(each => Alternative { move: moves[each.index], scores: each.scores })
-      if ties is :last_listed { tied.reverse() }
+      if @ties is :last_listed { tied.reverse() }
       if find_kingmaker(step, player, winner.scores, tied) is some(found) { kingmakers.push(found) }
     }
 
+    proof if is_sound { holds_after(@bounds, @ties, position, depth - step, chosen) }
     line.push(Step { player, move: moves[chosen] })
     position = position.after(moves[chosen])
   }
 
-  scores = search.score(position, edit scored)
+  scores = @score(position, edit scored)
   Advice { line, scores, kingmakers, positions_scored: scored }
 }

@@ -90,6 +90,16 @@ spec fn best_index<G: Game>(aims: Aims, ties: Ties, position: G, depth: Int, cou
   if beats(aims, ties, position.turn(), last, so_far) { count - 1 } else { best }
 }
 
+// The moves that lead to that ending.
+spec fn line_to_ending<G: Game>(aims: Aims, ties: Ties, position: G, depth: Int) -> [Step<G.Move>] {
+  decreases depth
+
+  if stops_at(position, depth) { return [] }
+  move = ties.in_order(position)[best_index(aims, ties, position, depth, position.moves().size)]
+  [Step { player: position.turn(), move }]
+    + line_to_ending(aims, ties, position.after(move), depth - 1)
+}
+
 // Whether a verdict tells the truth about an outcome.
 spec fn Verdict.is_true_of(self, scores: [Int], value: Int, window: Range) -> Bool {
   match self {

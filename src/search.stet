@@ -21,6 +21,14 @@ type Choice { tied: List<Candidate>, winner: Size }
 // A move, by its place in the list, and the scores that it's expected to end in.
 type Candidate { index: Size, scores: List<Int> }
 
+fn Search.new<G: Game>(game: G, assumption: Assumption, ties: Ties, prune: Bool) -> Search
+    fails Problem {
+  player_count = game.scores().size
+  ties.check(player_count)
+  aims = Aims(assumption.stances(player_count))
+  Search { bounds: Bounds(game.limits(), player_count), aims, ties, prune }
+}
+
 fn Search.mover<G: Game>(self, position: G) -> Player fails Problem {
   player = position.turn()
   check_player(player, @bounds.player_count)
@@ -189,10 +197,41 @@ fn Search.choose<G: Game>(
   edit scored: Int,
 ) -> Choice fails Problem {
   require depth > 0
+  proved require player == position.turn(), 0 <= player < @bounds.player_count
+  proved require moves.size > 0, identical(moves, @ties.in_order(position))
+
+  spec is_sound = @bounds.hold_for(position, depth)
+
+  claim if is_sound {
+    succeeds
+      and result.winner < result.tied.size
+      and result.tied[result.winner].index == best_index(@aims, @ties, position, depth, moves.size)
+  }
 
   aim = @aims.aim_of[player]
   var tied = List<Candidate>(), winner = 0, wanted = @bounds.of_aim(aim)
   for index, move in moves {
+    spec best = best_index(@aims, @ties, position, depth, index)
+    spec leader = ending_after(@aims, @ties, position, depth, best).scores()
+
+    invariant if is_sound {
+      if index == 0 {
+        tied.is_empty() and winner == 0 and wanted.low == @bounds.of_aim(aim).low
+      } else {
+        0 <= winner < tied.size
+          and tied[winner].index == best
+          and tied[winner].scores == leader
+          and wanted.low <= @aims.value(aim, leader)
+      }
+    }
+
+    spec next = ending_after(@aims, @ties, position, depth, index).scores()
+    proof if is_sound {
+      holds_after(@bounds, @ties, position, depth, index)
+      outcome_is_allowed(@bounds, @aims, @ties, position.after(move), depth - 1)
+      value_is_limited(@bounds, @aims, aim, next)
+    }
+
     scores = match @probe(position.after(move), depth - 1, aim, wanted, edit scored) {
       :exact(found) => found
       :below => continue
