@@ -3,7 +3,7 @@
 pub module
 
 part src/aims, src/limits, src/ties, src/search, src/kingmakers
-part src/definition, src/lemmas
+part src/definition, src/laws, src/lemmas
 
 // Players are numbered from 0, in the order of their scores.
 pub type Player = Int

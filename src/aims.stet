@@ -69,6 +69,15 @@ fn first_ally(stances: [Stance], player: Player) -> Player {
 }
 
 fn Aims.new(stances: [Stance]) -> Aims fails Problem {
+  claim if succeeds {
+    result.side_of.size == stances.size and every player, stance in stances {
+      (stance is :team(_) or result.side_of[player] == player)
+        and result.aim_of[player].is_hostile == (stance is :hostile_to(_))
+        and result.aim_of[player].side
+          == result.side_of[if stance is :hostile_to(victim) { victim } else { player }]
+    }
+  }
+
   side_of = List.filled_by(stances.size, player => first_ally(stances, player))
   var aim_of = List<Aim>()
   for player, stance in stances {

@@ -188,3 +188,85 @@ proof fn ceiling_stands<G: Game>(
     tie_stands(aims, ties, position.turn(), last, leader)
   }
 }
+
+proof fn bounds_hold<G: Game>(position: G, depth: Int, limits: Limits, player_count: Size) {
+  require keeps_to(position, depth, limits, player_count)
+  decreases depth
+
+  claim if Bounds(limits, player_count) returns bounds { bounds.hold_for(position, depth) }
+
+  if not stops_at(position, depth) {
+    prove every move in position.moves() {
+      if Bounds(limits, player_count) returns bounds {
+        bounds.hold_for(position.after(move), depth - 1)
+      }
+    } by {
+      bounds_hold(position.after(move), depth - 1, limits, player_count)
+    }
+  }
+}
+
+// Whether a player's aim is about the victim's score alone.
+spec fn Aims.is_about(self, player: Player, victim: Player, is_hostile: Bool) -> Bool {
+  0 <= player < @aim_of.size
+    and @aim_of[player].side == victim
+    and @aim_of[player].is_hostile == is_hostile
+    and every other in 0..@side_of.size { other == victim or @side_of[other] != victim }
+}
+
+// Where a move stands in one rule's order, given where it stands in another's.
+spec fn reordered(from: Ties, to: Ties, index: Int, count: Int) -> Int {
+  if (from is :last_listed) == (to is :last_listed) { index } else { count - 1 - index }
+}
+
+// On the victim's turn, the other search could make the ganged-up search's move. On anyone else's,
+// the gang could make the other search's move.
+proof fn gang_is_worst<G: Game>(
+  bounds: Bounds,
+  gang: Aims,
+  gang_ties: Ties,
+  free: Aims,
+  free_ties: Ties,
+  victim: Player,
+  position: G,
+  depth: Int,
+) {
+  require bounds.hold_for(position, depth)
+  require gang.side_of.size == bounds.player_count, free.side_of.size == bounds.player_count
+  require free.is_about(victim, victim, false)
+  require every player in 0..bounds.player_count { gang.is_about(player, victim, player != victim) }
+  decreases depth
+
+  spec ganged_up = ending(gang, gang_ties, position, depth).scores()
+  spec selfish = ending(free, free_ties, position, depth).scores()
+
+  claim ganged_up.size == bounds.player_count, selfish.size == bounds.player_count
+  claim ganged_up[victim] <= selfish[victim]
+
+  outcome_is_allowed(bounds, gang, gang_ties, position, depth)
+  outcome_is_allowed(bounds, free, free_ties, position, depth)
+  if stops_at(position, depth) { return }
+
+  count = position.moves().size
+  in_gang = if position.turn() == victim {
+    best_index(gang, gang_ties, position, depth, count)
+  } else {
+    reordered(free_ties, gang_ties, best_index(free, free_ties, position, depth, count), count)
+  }
+
+  in_free = reordered(gang_ties, free_ties, in_gang, count)
+  next = position.after(gang_ties.in_order(position)[in_gang])
+  prove identical(next, position.after(free_ties.in_order(position)[in_free]))
+  holds_after(bounds, gang_ties, position, depth, in_gang)
+  gang_is_worst(bounds, gang, gang_ties, free, free_ties, victim, next, depth - 1)
+  if position.turn() == victim {
+    best_is_highest(free, free_ties, position, depth, in_free, count)
+    lone_side(free.side_of, victim, selfish, selfish.size)
+    lone_side(free.side_of, victim, ending(free, free_ties, next, depth - 1).scores(), selfish.size)
+  } else {
+    prove gang.is_about(position.turn(), victim, true)
+    best_is_highest(gang, gang_ties, position, depth, in_gang, count)
+    lone_side(gang.side_of, victim, ganged_up, selfish.size)
+    lone_side(gang.side_of, victim, ending(gang, gang_ties, next, depth - 1).scores(), selfish.size)
+  }
+}

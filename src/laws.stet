@@ -1,0 +1,93 @@
+// What the package promises, stated for any game.
+
+part of lookahead
+
+// Whether every turn within the depth is a real player's, and every position that the search could
+// stop at has one score for each player, within the limits.
+pub spec fn keeps_to<G: Game>(position: G, depth: Int, limits: Limits, player_count: Int) -> Bool {
+  decreases depth
+
+  if stops_at(position, depth) {
+    scores = position.scores()
+    return scores.size == player_count
+      and (every score in scores { limits.lowest <= score <= limits.highest })
+      and (if limits.lowest_total is some(low) { scores.sum() >= low })
+      and (if limits.highest_total is some(high) { scores.sum() <= high })
+  }
+
+  0 <= position.turn() < player_count and every move in position.moves() {
+    keeps_to(position.after(move), depth - 1, limits, player_count)
+  }
+}
+
+pub spec fn keeps_its_word<G: Game>(game: G, depth: Int) -> Bool {
+  keeps_to(game, depth, game.limits(), game.scores().size)
+}
+
+pub proof fn pruning_changes_nothing<G: Game>(
+  game: G,
+  depth: Size,
+  assumption: Assumption,
+  ties: Ties,
+) {
+  require keeps_its_word(game, depth)
+
+  claim if advise(game, depth, assumption, ties, prune: false) returns unpruned {
+    if advise(game, depth, assumption, ties, prune: true) returns pruned {
+      identical(pruned.line, unpruned.line) and pruned.scores == unpruned.scores
+    }
+  }
+
+  bounds_hold(game, depth, game.limits(), game.scores().size)
+}
+
+// No move that a player passes over is better for their aim. If one is as good, the tie rule
+// doesn't prefer it, and if the rule can't tell them apart either, it comes later in the rule's
+// order.
+pub proof fn ties_follow_the_rule<G: Game>(
+  aims: Aims,
+  ties: Ties,
+  position: G,
+  depth: Int,
+  other: Int,
+  count: Int,
+) {
+  require depth > 0, 0 <= other < count, 0 <= position.turn() < aims.aim_of.size
+
+  spec chosen = best_index(aims, ties, position, depth, count)
+  spec expected = ending_after(aims, ties, position, depth, chosen).scores()
+  spec passed_over = ending_after(aims, ties, position, depth, other).scores()
+
+  claim not beats(aims, ties, position.turn(), passed_over, expected)
+  claim other >= chosen or beats(aims, ties, position.turn(), expected, passed_over)
+
+  if other < count - 1 {
+    ties_follow_the_rule(aims, ties, position, depth, other, count - 1)
+  }
+}
+
+// The two searches needn't share a tie rule, and either may be pruned or not.
+pub proof fn a_gang_never_helps<G: Game>(
+  game: G,
+  depth: Size,
+  victim: Player,
+  gang_ties: Ties,
+  selfish_ties: Ties,
+  prune_gang: Bool,
+  prune_selfish: Bool,
+) {
+  require keeps_its_word(game, depth)
+
+  claim if advise(game, depth, :ganged_up(victim), gang_ties, prune_gang) returns ganged_up {
+    if advise(game, depth, :selfish, selfish_ties, prune_selfish) returns selfish {
+      ganged_up.scores[victim] <= selfish.scores[victim]
+    }
+  }
+
+  bounds_hold(game, depth, game.limits(), game.scores().size)
+  if Search(game, :ganged_up(victim), gang_ties, prune_gang) returns gang {
+    if Search(game, :selfish, selfish_ties, prune_selfish) returns free {
+      gang_is_worst(gang.bounds, gang.aims, gang_ties, free.aims, selfish_ties, victim, game, depth)
+    }
+  }
+}
