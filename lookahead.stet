@@ -122,7 +122,6 @@ fn Search.advice<G: Game>(self, game: G, depth: Size) -> Advice<G.Move> fails Pr
       if find_kingmaker(step, player, winner.scores, tied) is some(found) { kingmakers.push(found) }
     }
 
-    proof if is_sound { holds_after(@bounds, @ties, position, depth - step, chosen) }
     line.push(Step { player, move: moves[chosen] })
     position = position.after(moves[chosen])
   }

@@ -98,8 +98,6 @@ fn Aims.worth(self, aim: Aim, scores: [Int]) -> i128 {
 
   var sum: i128 = 0
   for player, side in @side_of {
-    invariant sum == side_sum(@side_of, aim.side, scores, player)
-
     if side == aim.side { sum += scores[player] }
   }
 

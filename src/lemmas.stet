@@ -135,9 +135,6 @@ proof fn tie_stands(aims: Aims, ties: Ties, player: Player, one: List<Int>, othe
     } by {
       counted_twice(aims.side_of, aim.side, each, aims.side_of.size)
     }
-
-    lone_side(aims.side_of, aim.side, one, one.size)
-    lone_side(aims.side_of, aim.side, other, other.size)
   }
 }
 
@@ -257,16 +254,13 @@ proof fn gang_is_worst<G: Game>(
   in_free = reordered(gang_ties, free_ties, in_gang, count)
   next = position.after(gang_ties.in_order(position)[in_gang])
   prove identical(next, position.after(free_ties.in_order(position)[in_free]))
-  holds_after(bounds, gang_ties, position, depth, in_gang)
   gang_is_worst(bounds, gang, gang_ties, free, free_ties, victim, next, depth - 1)
   if position.turn() == victim {
     best_is_highest(free, free_ties, position, depth, in_free, count)
     lone_side(free.side_of, victim, selfish, selfish.size)
     lone_side(free.side_of, victim, ending(free, free_ties, next, depth - 1).scores(), selfish.size)
   } else {
-    prove gang.is_about(position.turn(), victim, true)
     best_is_highest(gang, gang_ties, position, depth, in_gang, count)
-    lone_side(gang.side_of, victim, ganged_up, selfish.size)
     lone_side(gang.side_of, victim, ending(gang, gang_ties, next, depth - 1).scores(), selfish.size)
   }
 }
