@@ -56,3 +56,8 @@ test "each player has exactly one stance" {
   expect advise(deal(), 2, :teams([[0, 1], [1, 2]]), :first_listed) fails :in_two_teams(1)
   expect advise(deal(), 2, :mixed([:selfish, :selfish]), :first_listed) fails :wrong_stance_count(2)
 }
+
+test "a repeated member counts once, and an empty team is ignored" {
+  game = fork(0, [end([3, 0, 0]), end([0, 4, 0])])
+  expect advise(game, 1, :teams([[], [0, 0, 1]]), :first_listed).move() == 1
+}
