@@ -13,3 +13,11 @@
 4. My score when everyone gangs up on me is never above my score when everyone is selfish, for the same evaluation and depth.
 5. I'm told of every place on the line where an indifferent player decides someone else's score, and of no other.
 6. If the search meets a score that breaks my limits, or a player who doesn't exist, I get a failure and not advice.
+
+## Other rules
+- Games of one or two players are accepted too. The number of players is the number of scores at the starting position.
+- The starting position's scores needn't be within the limits, unless the search stops there.
+- A player may be hostile to themselves or to their own team, and then plays to lose.
+- A player who's listed twice in the same team counts once, and an empty team is ignored.
+- `:help(p)` and `:hurt(p)` bind player p too, which only shows when p's aim isn't their own score.
+- A kingmaker is reported even if the tie rule settles the choice firmly, since it's their aim that's indifferent.

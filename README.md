@@ -1,3 +1,102 @@
 # lookahead
 
 A Stet package that searches turn-taking games with three or more players and separate scores.
+
+With three players, one's loss is no longer another's gain, so the best move depends on what the others want. You say whether they're selfish, ganged up or in teams, and how they break ties. You get a move, the line of play that's expected, and the *kingmakers*: the places on that line where an indifferent player decides someone else's score.
+
+## Getting started
+Add the package to your project with `stet add PATH/TO/THIS/FOLDER games/lookahead`. Then describe a position by giving its type a line for `Game`.
+
+```stet
+import games/lookahead { Game, Limits, Player }
+
+// Three players take turns to remove one or two sticks, and whoever takes the last one wins.
+data Sticks { left: Int, player: Player }
+
+Sticks is Game {
+  fn moves(self) -> List<Int> { [1, 2].filter(count => count <= @left) }
+  fn turn(self) -> Player { @player }
+
+  fn after(self, count: Int) -> Sticks {
+    Sticks { left: @left - count, player: (@player + 1) % 3 }
+  }
+
+  fn scores(self) -> List<Int> {
+    var scores = List.filled(3, 0)
+    if @left == 0 { scores[(@player + 2) % 3] = 1 }
+    scores
+  }
+
+  // This is optional, and lets the search skip more.
+  fn limits(self) -> Limits { Limits { lowest: 0, highest_total: 1 } }
+}
+
+fn main() {
+  game = Sticks { left: 5, player: 0 }
+  advice = lookahead.advise(game, depth: 5, assumption: :selfish, ties: :hurt(1))
+  if advice.move() is some(count) { Console.print("Take {count}, and expect {advice.scores}") }
+  for kingmaker in advice.kingmakers {
+    Console.print("Player {kingmaker.player} decides the fate of {kingmaker.affected}")
+  }
+}
+```
+```text
+Take 1, and expect [1, 0, 0]
+Player 1 decides the fate of [0, 2]
+```
+
+Players are numbered from 0, scores are Ints, and more is better. `depth` counts every player's moves. A position with no moves is the end of the game, so a player who has to pass needs a move for that. Turns can come in any order.
+
+demo/main.stet searches one game under three assumptions, and bench/main.stet times a large one. To build and run the demo: `stet build demo/main.stet -o tmp/demo && tmp/demo`.
+
+## What you declare
+| `assumption` | What the players want |
+|-|-|
+| `:selfish` | Each wants the highest score for themselves (max^n). |
+| `:ganged_up(0)` | Player 0 is selfish, and the others want only to lower that player's score (paranoid search). |
+| `:teams([[0, 2], [1, 3]])` | Each team wants the highest sum of its scores. Anyone who's left out is selfish. |
+| `:mixed([:team(1), :team(1), :hostile_to(0), :selfish])` | Each has their own stance. Hostility to a player in a team is hostility to the team. |
+
+| `ties` | Of the moves that are equally good for them, every player picks |
+|-|-|
+| `:first_listed`, `:last_listed` | The first or the last in `moves()`. |
+| `:help(2)`, `:hurt(2)` | The one that ends in the highest or the lowest score for player 2. |
+| `:ranked_by(f)` | The one with the highest `f(mover, scores)`, where `f` is a named function that returns an Int. |
+
+If the rule leaves a tie, the first of those moves is played.
+
+## What you get
+| `Advice` | |
+|-|-|
+| `move()` | The move to make, or none if the game is over or the depth is 0. |
+| `line` | Each expected step's `player` and `move`. |
+| `scores` | Everyone's score at the end of the line. |
+| `kingmakers` | Each has its `step` in the line, the indifferent `player`, the `affected` players, and the `alternatives`, with the scores that they'd end in. |
+| `positions_scored` | How much work the search did. |
+
+`advise` fails with a `Problem` if it meets a player who doesn't exist, a player in two teams, the wrong number of stances or scores, scores outside the limits, or limits that nothing could meet.
+
+## Limits and pruning
+`Limits` can give the `lowest` and `highest` score of any one player, and the `lowest_total` and `highest_total` of all of them. They have to hold wherever the search may stop, so they cover your estimates too.
+
+**Wrong limits can give wrong advice.** Every position that's scored is checked against them, but one that's pruned is never seen. To check them all, pass `prune: false`.
+
+A gang is pruned as in alpha-beta, with no limits needed, and so are two teams that share a fixed total. Selfish players can be pruned much less, and only with limits. List likely moves first (or last, under `:last_listed`) to prune more. The other three tie rules prune less, since they have to see each tie.
+
+In the benchmark, which has four players, eight moves a turn and a depth of 8, an unpruned search scores 19 million positions in about 1.5 seconds. Pruned, it's 16 million for selfish players, 545,000 for two teams and 15,000 for a gang.
+
+The search recurses once for each move, so a line of more than about 50,000 moves can overflow the stack, which is a panic.
+
+## What's proved
+The first three hold for any game that keeps to its limits, and whose turns and scores match its number of players, in the calls that return. They're in src/laws.stet, and src/definition.stet has the unpruned search that they're measured against.
+- Pruning never changes the move, the line or the scores.
+- Each player on the line makes a move that's best for their aim, and a tie goes by the declared rule.
+- A player's score when the others gang up is never above their score when everyone is selfish, for the same game and depth, whatever tie rule each search has.
+- The recursive search ends, if your game's functions do.
+
+These are only tested, by examples and by comparing random games with a separate plain search (tests/model.tests):
+- Finding the kingmakers, and that pruning doesn't change them.
+- Setting up the search from `advise`'s arguments, which includes turning the assumption into each player's aim.
+- The three laws under `:ranked_by`, since the proofs can't see your function.
+
+Which mistakes are refused, and that anything is pruned at all, are tested by examples.

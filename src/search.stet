@@ -131,6 +131,7 @@ fn Search.best_outcome<G: Game>(
       best_index(@aims, @ties, position, depth, index),
     ).scores()
 
+    // The best so far is what the unpruned search would hold, unless that's below the window.
     invariant wanted.high == window.high, wanted.low >= window.low
     invariant if is_sound {
       if best is some(found) {
