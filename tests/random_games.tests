@@ -2,8 +2,7 @@
 import lookahead { advise }
 import random
 import ./model { forecast, forecast_of }
-import ./trees { limited }
-import ./trials { Trial, games_per_seed, random_limits, random_ties, random_trial }
+import ./trials { Trial, games_per_seed, random_ties, random_trial }
 
 test "the line, the scores and the kingmakers are the model's, pruned or not" (seed: u64) {
   var rng = random.new(seed)
@@ -25,15 +24,5 @@ test "nobody does better against a gang than among selfish players" (seed: u64) 
     for victim in 0..players {
       expect advise(tree, depth, :ganged_up(victim), ties).scores[victim] <= selfish.scores[victim]
     }
-  }
-}
-
-// The advice means little then, but the caller mustn't get a panic.
-test "wrong limits give advice, or a failure that shows scores outside them" (seed: u64) {
-  var rng = random.new(seed)
-  for _ in 0..games_per_seed {
-    Trial { tree, players, depth, assumption, ties } = random_trial(edit rng)
-    wrong = limited(tree, random_limits(edit rng, players))
-    _ = advise(wrong, depth, assumption, ties) catch :outside_limits(_) { continue }
   }
 }

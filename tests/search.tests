@@ -42,6 +42,19 @@ test "a turn that's nobody's is refused" {
   expect advise(game, 2, :selfish, :first_listed) fails :no_such_player(player)
 }
 
+test "a turn that's nobody's is refused at the start, and where the move is forced" {
+  player = each(-1, 3)
+  leaf = end([1, 2, 3])
+  game = each(fork(player, [leaf, leaf]), fork(player, [leaf]), fork(0, [fork(player, [leaf])]))
+  prune = each(true, false)
+  expect advise(game, 2, :selfish, :first_listed, prune) fails :no_such_player(player)
+}
+
+test "whose turn it is doesn't matter where the search stops" {
+  game = fork(0, [end([0, 0, 0]), fork(7, [end([1, 2, 3])])])
+  expect advise(game, 1, :selfish, :first_listed).move() == 0
+}
+
 test "a position with too few or too many scores is refused" {
   expect advise(
     fork(0, [end([0, 0, 0]), end([1, 2])]),
