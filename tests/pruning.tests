@@ -22,6 +22,15 @@ test "a player who has the highest possible score looks no further" {
   expect_trap_is_pruned(limited(game, Limits { highest: 5 }), :selfish, :first_listed)
 }
 
+test "players with different victims are pruned by what those victims must share" {
+  // Players 2 and 3 have at least 10 between them. Player 0 can hold player 2 to 5, which is out of
+  // reach once player 1 can hold player 3 to 4.
+  game = fork(0, [end([6, 6, 5, 7]), fork(1, [end([7, 7, 6, 4]), trap()])])
+  limits = Limits { lowest: 0, highest: 7, lowest_total: 24, highest_total: 24 }
+  feuds = Assumption.mixed([:hostile_to(2), :hostile_to(3), :selfish, :selfish])
+  expect_trap_is_pruned(limited(game, limits), feuds, :first_listed)
+}
+
 // Player 0 is sure of 4, and three moves down, player 1 can hold them to 1.
 fn deep_refutation() -> Tree {
   refuted = fork(1, [end([1, 5, 4]), trap()])

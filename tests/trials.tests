@@ -21,7 +21,7 @@ fn random_scores(edit rng: Rng, players: Int, limits: Limits) -> List<Int> {
   scores
 }
 
-fn random_tree(edit rng: Rng, players: Int, limits: Limits, height: Int) -> Tree {
+pub fn random_tree(edit rng: Rng, players: Int, limits: Limits, height: Int) -> Tree {
   width = if height == 0 or rng.below(8) == 0 { 0 } else { 1 + rng.below(4) }
   Tree {
     player: rng.below(players),

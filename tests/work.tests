@@ -1,0 +1,69 @@
+// Lost pruning leaves the advice right, so only the amount of work can show it.
+import lookahead { Assumption, Limits, Player, Ties, advise }
+import random
+import ./trees { Tree, limited }
+import ./trials { games_per_seed, random_tree }
+
+const six_points = Limits { lowest: 0, highest: 6, lowest_total: 6, highest_total: 6 }
+
+// The textbook search, in which player 0 raises their own score and everyone else lowers it.
+fn alpha_beta(tree: Tree, alpha: Int, beta: Int, edit scored: Int) -> Int {
+  if tree.branches.is_empty() {
+    scored += 1
+    return tree.estimate[0]
+  }
+
+  var low = alpha, high = beta
+  for branch in tree.branches {
+    value = alpha_beta(branch, low, high, edit scored)
+    if tree.player == 0 { low = max(low, value) } else { high = min(high, value) }
+    if low >= high { break }
+  }
+
+  if tree.player == 0 { low } else { high }
+}
+
+// What alpha-beta scores if it's run on each move that a player on the line has to choose from.
+// They need to know of ties, so their bound is one short of the best that they've found.
+fn alpha_beta_work(tree: Tree, line: [Int]) -> Int {
+  move = line.first() else return 1
+  var scored = 0, low = -99, high = 99
+  if tree.branches.size > 1 {
+    for branch in tree.branches {
+      value = alpha_beta(branch, low, high, edit scored)
+      if tree.player == 0 { low = max(low, value - 1) } else { high = min(high, value + 1) }
+    }
+  }
+
+  scored + alpha_beta_work(tree.branches[move], line[1..])
+}
+
+test "a gang, or two teams with a fixed total, take no more work than alpha-beta" (seed: u64) {
+  var rng = random.new(seed)
+  for _ in 0..games_per_seed {
+    tree = random_tree(edit rng, 3, six_points, 6)
+    gang = advise(tree, 6, :ganged_up(0), :first_listed)
+    teams = advise(limited(tree, six_points), 6, :teams([[1, 2]]), :first_listed)
+    most = alpha_beta_work(tree, gang.line.map(step => step.move))
+    expect gang.positions_scored <= most and teams.positions_scored <= most
+  }
+}
+
+fn own_score(mover: Player, scores: [Int]) -> Int { scores[mover] }
+
+// The work on a fixed set of games, under each kind of tie rule.
+fn work(assumption: Assumption) -> List<Int> {
+  var rng = random.new(1)
+  games = List.filled_by(20, _ => limited(random_tree(edit rng, 4, six_points, 6), six_points))
+  rules: List<Ties> = [:first_listed, :last_listed, :help(0), :hurt(1), :ranked_by(own_score)]
+  rules.map(ties => games.sum(game => advise(game, 6, assumption, ties).positions_scored))
+}
+
+// These were measured. If a change lowers one, record that. If it raises one, pruning was lost.
+test work {
+  :selfish                 => [3117, 3152, 2981, 3524, 3449]
+  :ganged_up(0)            => [849, 789, 849, 3491, 3401]
+  :teams([[0, 2], [1, 3]]) => [1345, 1048, 1950, 2054, 1935]
+  :teams([[0, 2]])         => [2018, 1686, 2679, 2601, 2548]
+  :mixed([:selfish, :hostile_to(2), :hostile_to(3), :hostile_to(1)]) => [1368, 1196, 4874, 3119, 4521]
+}
