@@ -85,7 +85,16 @@ A gang is pruned as in alpha-beta, with no limits needed, and so are two teams t
 
 In the benchmark, which has four players, eight moves a turn and a depth of 8, an unpruned search scores 19 million positions in about 1.5 seconds. Pruned, it's 16 million for selfish players, 545,000 for two teams and 15,000 for a gang.
 
-The search recurses once for each move, so a line of more than about 50,000 moves can overflow the stack, which is a panic.
+## Long lines
+The search recurses once for each move, and a line that overflows the stack is a panic. Each move takes about 800 bytes, plus at least one copy of the position. An array counts in full, and a List hardly at all, so keep a large board in a List.
+
+| The position holds | Tested to | Overflows at about |
+|-|-:|-:|
+| A List of 361 Ints | 50,000 moves | 83,000 |
+| An array of 361 Ints | 10,000 | 19,000 |
+| An array of 3,610 Ints | 1,000 | 2,200 |
+
+That's with the 64 MiB stack of a native Stet program. Code that's called from another language, or runs in a browser, has far less.
 
 ## What's proved
 The first three hold for any game that keeps to its limits, and whose turns and scores match its number of players, in the calls that return. They're in src/laws.stet, and src/definition.stet has the unpruned search that they're measured against.
