@@ -1,8 +1,9 @@
 // Searches lines as long as README.md promises, so a change that uses more stack is noticed.
 import lookahead { Game, Player }
 
-// Only the first move is a choice, so that a long line is quick to search.
-data Corridor<Board: Owned + Copy> { board: Board, steps: Int }
+// Only the first move is a choice, so that a long line is quick to search. The count of steps wraps
+// because `stet prove` tries the claims on this game too, and needs its functions not to panic.
+data Corridor<Board: Owned + Copy> { board: Board, steps: u32 }
 
 Corridor<Board: Owned + Copy> is Game {
   fn moves(self) -> List<Int> {
@@ -10,11 +11,11 @@ Corridor<Board: Owned + Copy> is Game {
   }
 
   fn after(self, _move: Int) -> Corridor<Board> {
-    Corridor { board: copy @board, steps: @steps + 1 }
+    Corridor { board: copy @board, steps: @steps +% 1 }
   }
 
-  fn turn(self) -> Player { @steps % 3 }
-  fn scores(self) -> List<Int> { List.filled(3, @steps) }
+  fn turn(self) -> Player { Int(@steps) % 3 }
+  fn scores(self) -> List<Int> { List.filled(3, Int(@steps)) }
 }
 
 data WrongAdvice { depth: Int }
