@@ -3,7 +3,7 @@
 pub module
 
 part src/aims, src/limits, src/ties, src/search, src/kingmakers
-part src/definition, src/laws, src/lemmas
+part src/definition, src/laws, src/meanings, src/lemmas
 
 // Players are numbered from 0, in the order of their scores.
 pub type Player = Int
@@ -76,7 +76,14 @@ pub fn advise<G: Game>(
   ties: Ties,
   prune: Bool = true,
 ) -> Advice<G.Move> fails Problem {
-  Search(game, assumption, ties, prune).advice(game, depth)
+  claim if succeeds and keeps_its_word(game, depth) {
+    identical(result.line, line_to_ending(assumption, ties, game, depth))
+      and result.scores == ending(assumption, ties, game, depth).scores()
+  }
+
+  search = Search(game, assumption, ties, prune)
+  proof bounds_hold(search.bounds, game.limits(), game, depth)
+  search.advice(game, depth)
 }
 
 // Plays out the expected line, with a search at each step. Each of those is a move shallower than
@@ -86,8 +93,8 @@ fn Search.advice<G: Game>(self, game: G, depth: Size) -> Advice<G.Move> fails Pr
 
   claim if is_sound {
     succeeds
-      and identical(result.line, line_to_ending(@aims, @ties, game, depth))
-      and result.scores == ending(@aims, @ties, game, depth).scores()
+      and identical(result.line, line_to_ending(@assumption, @ties, game, depth))
+      and result.scores == ending(@assumption, @ties, game, depth).scores()
   }
 
   var position = copy game, line = List<Step<G.Move>>(), kingmakers = List<Kingmaker<G.Move>>()
@@ -96,12 +103,12 @@ fn Search.advice<G: Game>(self, game: G, depth: Size) -> Advice<G.Move> fails Pr
     invariant if is_sound {
       @bounds.hold_for(position, depth - step)
         and identical(
-          ending(@aims, @ties, position, depth - step),
-          ending(@aims, @ties, game, depth),
+          ending(@assumption, @ties, position, depth - step),
+          ending(@assumption, @ties, game, depth),
         )
         and identical(
-          line + line_to_ending(@aims, @ties, position, depth - step),
-          line_to_ending(@aims, @ties, game, depth),
+          line + line_to_ending(@assumption, @ties, position, depth - step),
+          line_to_ending(@assumption, @ties, game, depth),
         )
     }
 

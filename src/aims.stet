@@ -33,6 +33,20 @@ fn check_player(player: Player, player_count: Size) fails Problem {
 }
 
 fn Assumption.stances(self, player_count: Size) -> List<Stance> fails Problem {
+  claim if succeeds {
+    result.size == player_count and every player, stance in result {
+      @victim_of(player) == if stance is :hostile_to(victim) { victim } else { none }
+    }
+  }
+
+  claim if succeeds {
+    every one in 0..player_count {
+      every other in 0..player_count {
+        @are_allies(one, other) == (one == other or share_a_team(result, one, other))
+      }
+    }
+  }
+
   match self {
     :selfish => List.filled(player_count, Stance.selfish)
     :ganged_up(victim) => {
@@ -41,7 +55,18 @@ fn Assumption.stances(self, player_count: Size) -> List<Stance> fails Problem {
       stances[victim] = :selfish
       stances
     }
-    :teams(teams) => team_stances(teams, player_count)
+    :teams(teams) => {
+      stances = team_stances(teams, player_count)
+      prove every one in 0..player_count {
+        every other in 0..player_count {
+          @are_allies(one, other) == (one == other or share_a_team(stances, one, other))
+        }
+      } by {
+        teams_are_shared(stances, teams, one, other)
+      }
+
+      stances
+    }
     :mixed(stances) => {
       if stances.size != player_count { fail :wrong_stance_count(stances.size) }
       stances
@@ -50,9 +75,17 @@ fn Assumption.stances(self, player_count: Size) -> List<Stance> fails Problem {
 }
 
 fn team_stances(teams: [List<Player>], player_count: Size) -> List<Stance> fails Problem {
+  claim if succeeds {
+    result.size == player_count and are_in_teams(result, teams, [])
+  }
+
   var stances = List.filled(player_count, Stance.selfish)
   for number, members in teams {
-    for player in members {
+    invariant stances.size == player_count, are_in_teams(stances, teams[..number], [])
+
+    for at, player in members {
+      invariant stances.size == player_count, are_in_teams(stances, teams[..number], members[..at])
+
       check_player(player, player_count)
       if stances[player] is :team(other) and other != number { fail :in_two_teams(player) }
       stances[player] = :team(number)
@@ -64,6 +97,10 @@ fn team_stances(teams: [List<Player>], player_count: Size) -> List<Stance> fails
 
 // The first player on the same side as this one, who may be the player themselves.
 fn first_ally(stances: [Stance], player: Player) -> Player {
+  claim 0 <= result <= player
+  claim result == player or share_a_team(stances, player, result)
+  claim every earlier in 0..result { not share_a_team(stances, player, earlier) }
+
   if stances[player] is not :team(_) { return player }
   stances.find(stances[player]) else panic("a player is in their own team")
 }
@@ -75,6 +112,15 @@ fn Aims.new(stances: [Stance]) -> Aims fails Problem {
         and result.aim_of[player].is_hostile == (stance is :hostile_to(_))
         and result.aim_of[player].side
           == result.side_of[if stance is :hostile_to(victim) { victim } else { player }]
+    }
+  }
+
+  // Players share a side exactly when they share a team.
+  claim if succeeds {
+    every one, side in result.side_of {
+      every other, other_side in result.side_of {
+        (side == other_side) == (one == other or share_a_team(stances, one, other))
+      }
     }
   }
 

@@ -1,43 +1,45 @@
-// The search with no pruning, which the claims are written in terms of. None of this is compiled.
+// The search with no pruning, which the claims are written in terms of. It uses only what the
+// caller declared, and none of the real search's code. None of this is compiled.
 
 part of lookahead
 
-// The sum of a side's scores, among the first `count` players.
-spec fn side_sum(side_of: [Player], side: Player, scores: [Int], count: Int) -> Int {
-  if not 0 < count <= min(side_of.size, scores.size) { return 0 }
-  last = if side_of[count - 1] == side { scores[count - 1] } else { 0 }
-  side_sum(side_of, side, scores, count - 1) + last
+// Whether two players are the same one, or in the same team.
+spec fn Assumption.are_allies(self, one: Player, other: Player) -> Bool {
+  one == other or match self {
+    :selfish | :ganged_up(_) => false
+    :teams(teams) => any members in teams { members.has(one) and members.has(other) }
+    :mixed(stances) => share_a_team(stances, one, other)
+  }
 }
 
-spec fn Aims.value(self, aim: Aim, scores: [Int]) -> Int {
-  sum = side_sum(@side_of, aim.side, scores, @side_of.size)
-  if aim.is_hostile { -sum } else { sum }
+spec fn share_a_team(stances: [Stance], one: Player, other: Player) -> Bool {
+  stances.get(one) is some(:team(_)) and stances.get(one) == stances.get(other)
 }
 
-spec fn Aims.has(self, aim: Aim) -> Bool {
-  0 <= aim.side < @side_of.size
-    and @side_of[aim.side] == aim.side
-    and aim.side_size == @side_of.count_of(aim.side)
+// Who a player is hostile to, if anyone.
+spec fn Assumption.victim_of(self, player: Player) -> Player? {
+  match self {
+    :selfish | :teams(_) => none
+    :ganged_up(victim) => if player == victim { none } else { victim }
+    :mixed(stances) => if stances.get(player) is some(:hostile_to(victim)) { victim } else { none }
+  }
 }
 
-spec fn Bounds.allows(self, scores: [Int]) -> Bool {
-  scores.size == @player_count
-    and (every score in scores { @each.low <= score <= @each.high })
-    and @total.low <= scores.sum() <= @total.high
+// The sum of the scores of a player and their allies, among the first `count` players.
+spec fn Assumption.team_sum(self, player: Player, scores: [Int], count: Int) -> Int {
+  if not 0 < count <= scores.size { return 0 }
+  last = if @are_allies(player, count - 1) { scores[count - 1] } else { 0 }
+  @team_sum(player, scores, count - 1) + last
+}
+
+// What a player is assumed to want as much of as they can get.
+spec fn Assumption.worth(self, player: Player, scores: [Int]) -> Int {
+  victim = @victim_of(player) else return @team_sum(player, scores, scores.size)
+  -@team_sum(victim, scores, scores.size)
 }
 
 spec fn stops_at<G: Game>(position: G, depth: Int) -> Bool {
   depth <= 0 or position.moves().is_empty()
-}
-
-// Whether every turn within the depth is a real player's, and every position that the search could
-// stop at is within the limits.
-spec fn Bounds.hold_for<G: Game>(self, position: G, depth: Int) -> Bool {
-  decreases depth
-
-  if stops_at(position, depth) { return @allows(position.scores()) }
-  0 <= position.turn() < @player_count
-    and every move in position.moves() { @hold_for(position.after(move), depth - 1) }
 }
 
 spec fn Ties.rank(self, mover: Player, scores: [Int]) -> Int {
@@ -54,57 +56,71 @@ spec fn Ties.in_order<G: Game>(self, position: G) -> [G.Move] {
 }
 
 // A player goes by their aim first, and then by the tie rule.
-spec fn beats(aims: Aims, ties: Ties, player: Player, one: [Int], other: [Int]) -> Bool {
-  aim = aims.aim_of.get(player) else return false
-  gain = aims.value(aim, one) - aims.value(aim, other)
+spec fn beats(
+  assumption: Assumption,
+  ties: Ties,
+  player: Player,
+  one: [Int],
+  other: [Int],
+) -> Bool {
+  gain = assumption.worth(player, one) - assumption.worth(player, other)
   gain > 0 or (gain == 0 and ties.rank(player, one) > ties.rank(player, other))
 }
 
 // The position that play ends in.
-spec fn ending<G: Game>(aims: Aims, ties: Ties, position: G, depth: Int) -> G {
+spec fn ending<G: Game>(assumption: Assumption, ties: Ties, position: G, depth: Int) -> G {
   decreases (depth, 2, 0)
 
   if stops_at(position, depth) { return position }
-  best = best_index(aims, ties, position, depth, position.moves().size)
-  ending_after(aims, ties, position, depth, best)
+  best = best_index(assumption, ties, position, depth, position.moves().size)
+  ending_after(assumption, ties, position, depth, best)
 }
 
 // The position that play ends in if it starts with a given move.
-spec fn ending_after<G: Game>(aims: Aims, ties: Ties, position: G, depth: Int, index: Int) -> G {
+spec fn ending_after<G: Game>(
+  assumption: Assumption,
+  ties: Ties,
+  position: G,
+  depth: Int,
+  index: Int,
+) -> G {
   decreases (depth, 0, 0)
 
   moves = ties.in_order(position)
   if depth <= 0 or not 0 <= index < moves.size { return position }
-  ending(aims, ties, position.after(moves[index]), depth - 1)
+  ending(assumption, ties, position.after(moves[index]), depth - 1)
 }
 
 // The best of the first `count` moves. A later one has to beat it outright to take its place.
-spec fn best_index<G: Game>(aims: Aims, ties: Ties, position: G, depth: Int, count: Int) -> Int {
+spec fn best_index<G: Game>(
+  assumption: Assumption,
+  ties: Ties,
+  position: G,
+  depth: Int,
+  count: Int,
+) -> Int {
   decreases (depth, 1, count)
   claim 0 <= result < max(count, 1)
 
   if depth <= 0 or count <= 1 { return 0 }
-  best = best_index(aims, ties, position, depth, count - 1)
-  so_far = ending_after(aims, ties, position, depth, best).scores()
-  last = ending_after(aims, ties, position, depth, count - 1).scores()
-  if beats(aims, ties, position.turn(), last, so_far) { count - 1 } else { best }
+  best = best_index(assumption, ties, position, depth, count - 1)
+  so_far = ending_after(assumption, ties, position, depth, best).scores()
+  last = ending_after(assumption, ties, position, depth, count - 1).scores()
+  if beats(assumption, ties, position.turn(), last, so_far) { count - 1 } else { best }
 }
 
 // The moves that lead to that ending.
-spec fn line_to_ending<G: Game>(aims: Aims, ties: Ties, position: G, depth: Int) -> [Step<G.Move>] {
+spec fn line_to_ending<G: Game>(
+  assumption: Assumption,
+  ties: Ties,
+  position: G,
+  depth: Int,
+) -> [Step<G.Move>] {
   decreases depth
 
   if stops_at(position, depth) { return [] }
-  move = ties.in_order(position)[best_index(aims, ties, position, depth, position.moves().size)]
+  move =
+    ties.in_order(position)[best_index(assumption, ties, position, depth, position.moves().size)]
   [Step { player: position.turn(), move }]
-    + line_to_ending(aims, ties, position.after(move), depth - 1)
-}
-
-// Whether a verdict tells the truth about an outcome.
-spec fn Verdict.is_true_of(self, scores: [Int], value: Int, window: Range) -> Bool {
-  match self {
-    :exact(found) => found == scores
-    :below => value < window.low
-    :above => value > window.high
-  }
+    + line_to_ending(assumption, ties, position.after(move), depth - 1)
 }

@@ -2,19 +2,19 @@
 
 part of lookahead
 
+pub spec fn Limits.allow(self, scores: [Int], player_count: Int) -> Bool {
+  scores.size == player_count
+    and (every score in scores { @lowest <= score <= @highest })
+    and (if @lowest_total is some(low) { scores.sum() >= low })
+    and (if @highest_total is some(high) { scores.sum() <= high })
+}
+
 // Whether every turn within the depth is a real player's, and every position that the search could
 // stop at has one score for each player, within the limits.
 pub spec fn keeps_to<G: Game>(position: G, depth: Int, limits: Limits, player_count: Int) -> Bool {
   decreases depth
 
-  if stops_at(position, depth) {
-    scores = position.scores()
-    return scores.size == player_count
-      and (every score in scores { limits.lowest <= score <= limits.highest })
-      and (if limits.lowest_total is some(low) { scores.sum() >= low })
-      and (if limits.highest_total is some(high) { scores.sum() <= high })
-  }
-
+  if stops_at(position, depth) { return limits.allow(position.scores(), player_count) }
   0 <= position.turn() < player_count and every move in position.moves() {
     keeps_to(position.after(move), depth - 1, limits, player_count)
   }
@@ -37,32 +37,30 @@ pub proof fn pruning_changes_nothing<G: Game>(
       identical(pruned.line, unpruned.line) and pruned.scores == unpruned.scores
     }
   }
-
-  bounds_hold(game, depth, game.limits(), game.scores().size)
 }
 
 // No move that a player passes over is better for their aim. If one is as good, the tie rule
 // doesn't prefer it, and if the rule can't tell them apart either, it comes later in the rule's
 // order.
 pub proof fn ties_follow_the_rule<G: Game>(
-  aims: Aims,
+  assumption: Assumption,
   ties: Ties,
   position: G,
   depth: Int,
   other: Int,
   count: Int,
 ) {
-  require depth > 0, 0 <= other < count, 0 <= position.turn() < aims.aim_of.size
+  require depth > 0, 0 <= other < count
 
-  spec chosen = best_index(aims, ties, position, depth, count)
-  spec expected = ending_after(aims, ties, position, depth, chosen).scores()
-  spec passed_over = ending_after(aims, ties, position, depth, other).scores()
+  spec chosen = best_index(assumption, ties, position, depth, count)
+  spec expected = ending_after(assumption, ties, position, depth, chosen).scores()
+  spec passed_over = ending_after(assumption, ties, position, depth, other).scores()
 
-  claim not beats(aims, ties, position.turn(), passed_over, expected)
-  claim other >= chosen or beats(aims, ties, position.turn(), expected, passed_over)
+  claim not beats(assumption, ties, position.turn(), passed_over, expected)
+  claim other >= chosen or beats(assumption, ties, position.turn(), expected, passed_over)
 
   if other < count - 1 {
-    ties_follow_the_rule(aims, ties, position, depth, other, count - 1)
+    ties_follow_the_rule(assumption, ties, position, depth, other, count - 1)
   }
 }
 
@@ -84,10 +82,8 @@ pub proof fn a_gang_never_helps<G: Game>(
     }
   }
 
-  bounds_hold(game, depth, game.limits(), game.scores().size)
   if Search(game, :ganged_up(victim), gang_ties, prune_gang) returns gang {
-    if Search(game, :selfish, selfish_ties, prune_selfish) returns free {
-      gang_is_worst(gang.bounds, gang.aims, gang_ties, free.aims, selfish_ties, victim, game, depth)
-    }
+    bounds_hold(gang.bounds, game.limits(), game, depth)
+    gang_is_worst(gang.bounds, gang_ties, selfish_ties, victim, game, depth)
   }
 }

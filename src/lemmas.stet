@@ -61,15 +61,43 @@ proof fn values_are_limited(bounds: Bounds, aims: Aims, first: Aim, second: Aim,
   }
 }
 
-// A side of one player has just that player's score.
-proof fn lone_side(side_of: [Player], side: Player, scores: [Int], count: Int) {
-  require 0 <= side < side_of.size, side_of[side] == side
-  require 0 <= count <= scores.size, scores.size == side_of.size
-  require every other in 0..side_of.size { other == side or side_of[other] != side }
+proof fn teams_are_shared(stances: [Stance], teams: [List<Player>], one: Player, other: Player) {
+  require are_in_teams(stances, teams, []), 0 <= one < stances.size, 0 <= other < stances.size
 
-  claim side_sum(side_of, side, scores, count) == if side < count { scores[side] } else { 0 }
+  claim share_a_team(stances, one, other)
+    == any members in teams { members.has(one) and members.has(other) }
 
-  if count > 0 { lone_side(side_of, side, scores, count - 1) }
+  if stances[one] is :team(number) { prove teams[number].has(one) }
+}
+
+// What the search adds up for a player is what they were assumed to want.
+proof fn value_is_worth(aims: Aims, assumption: Assumption, player: Player, scores: [Int]) {
+  require aims.express(assumption), 0 <= player < aims.aim_of.size, scores.size == aims.side_of.size
+
+  claim aims.value(aims.aim_of[player], scores) == assumption.worth(player, scores)
+
+  subject = assumption.victim_of(player) else player
+  sums_agree(aims.side_of, aims.aim_of[player].side, assumption, subject, scores, scores.size)
+}
+
+proof fn sums_agree(
+  side_of: [Player],
+  side: Player,
+  assumption: Assumption,
+  player: Player,
+  scores: [Int],
+  count: Int,
+) {
+  require scores.size == side_of.size
+  require every other, its_side in side_of {
+    (its_side == side) == assumption.are_allies(player, other)
+  }
+
+  claim side_sum(side_of, side, scores, count) == assumption.team_sum(player, scores, count)
+
+  if count > 0 {
+    sums_agree(side_of, side, assumption, player, scores, count - 1)
+  }
 }
 
 proof fn holds_after<G: Game>(bounds: Bounds, ties: Ties, position: G, depth: Int, index: Int) {
@@ -80,7 +108,7 @@ proof fn holds_after<G: Game>(bounds: Bounds, ties: Ties, position: G, depth: In
 
 proof fn outcome_is_allowed<G: Game>(
   bounds: Bounds,
-  aims: Aims,
+  assumption: Assumption,
   ties: Ties,
   position: G,
   depth: Int,
@@ -88,34 +116,70 @@ proof fn outcome_is_allowed<G: Game>(
   require bounds.hold_for(position, depth)
   decreases depth
 
-  claim bounds.allows(ending(aims, ties, position, depth).scores())
+  claim bounds.allows(ending(assumption, ties, position, depth).scores())
 
   if not stops_at(position, depth) {
-    best = best_index(aims, ties, position, depth, position.moves().size)
+    best = best_index(assumption, ties, position, depth, position.moves().size)
     holds_after(bounds, ties, position, depth, best)
-    outcome_is_allowed(bounds, aims, ties, position.after(ties.in_order(position)[best]), depth - 1)
+    outcome_is_allowed(
+      bounds,
+      assumption,
+      ties,
+      position.after(ties.in_order(position)[best]),
+      depth - 1,
+    )
   }
+}
+
+// The best of the first `count` moves ends within the limits too.
+proof fn leader_is_allowed<G: Game>(
+  bounds: Bounds,
+  assumption: Assumption,
+  ties: Ties,
+  position: G,
+  depth: Int,
+  count: Int,
+) {
+  require bounds.hold_for(position, depth), depth > 0, count < position.moves().size, 0 <= count
+
+  spec best = best_index(assumption, ties, position, depth, count)
+
+  claim bounds.allows(ending_after(assumption, ties, position, depth, best).scores())
+
+  holds_after(bounds, ties, position, depth, best)
+  outcome_is_allowed(
+    bounds,
+    assumption,
+    ties,
+    position.after(ties.in_order(position)[best]),
+    depth - 1,
+  )
 }
 
 // No move is better for the mover's aim than the best one.
 proof fn best_is_highest<G: Game>(
-  aims: Aims,
+  assumption: Assumption,
   ties: Ties,
   position: G,
   depth: Int,
   index: Int,
   count: Int,
 ) {
-  require depth > 0, 0 <= index < count, 0 <= position.turn() < aims.aim_of.size
+  require depth > 0, 0 <= index < count
 
-  spec aim = aims.aim_of[position.turn()]
-  spec best = best_index(aims, ties, position, depth, count)
+  spec best = best_index(assumption, ties, position, depth, count)
 
-  claim aims.value(aim, ending_after(aims, ties, position, depth, index).scores())
-    <= aims.value(aim, ending_after(aims, ties, position, depth, best).scores())
+  claim assumption.worth(
+    position.turn(),
+    ending_after(assumption, ties, position, depth, index).scores(),
+  )
+    <= assumption.worth(
+      position.turn(),
+      ending_after(assumption, ties, position, depth, best).scores(),
+    )
 
   if index < count - 1 {
-    best_is_highest(aims, ties, position, depth, index, count - 1)
+    best_is_highest(assumption, ties, position, depth, index, count - 1)
   }
 }
 
@@ -153,6 +217,7 @@ proof fn counted_twice(side_of: [Player], first: Int, second: Int, count: Int) {
 proof fn ceiling_stands<G: Game>(
   bounds: Bounds,
   aims: Aims,
+  assumption: Assumption,
   ties: Ties,
   position: G,
   depth: Int,
@@ -160,55 +225,77 @@ proof fn ceiling_stands<G: Game>(
   count: Int,
 ) {
   spec aim = aims.aim_of[position.turn()]
-  spec best = best_index(aims, ties, position, depth, seen)
-  spec leader = ending_after(aims, ties, position, depth, best).scores()
+  spec best = best_index(assumption, ties, position, depth, seen)
+  spec leader = ending_after(assumption, ties, position, depth, best).scores()
 
   require aims.side_of.size == bounds.player_count, bounds.hold_for(position, depth)
+  require aims.express(assumption)
   require depth > 0, 0 < seen <= count <= position.moves().size
   require not ties.can_overturn(aim), bounds.allows(leader)
   require aims.value(aim, leader) >= bounds.of_aim(aim).high
 
-  claim best_index(aims, ties, position, depth, count) == best
+  claim best_index(assumption, ties, position, depth, count) == best
 
   if count > seen {
-    ceiling_stands(bounds, aims, ties, position, depth, seen, count - 1)
+    ceiling_stands(bounds, aims, assumption, ties, position, depth, seen, count - 1)
     holds_after(bounds, ties, position, depth, count - 1)
     outcome_is_allowed(
       bounds,
-      aims,
+      assumption,
       ties,
       position.after(ties.in_order(position)[count - 1]),
       depth - 1,
     )
-    last = ending_after(aims, ties, position, depth, count - 1).scores()
+    last = ending_after(assumption, ties, position, depth, count - 1).scores()
     value_is_limited(bounds, aims, aim, last)
+    value_is_worth(aims, assumption, position.turn(), last)
+    value_is_worth(aims, assumption, position.turn(), leader)
     tie_stands(aims, ties, position.turn(), last, leader)
   }
 }
 
-proof fn bounds_hold<G: Game>(position: G, depth: Int, limits: Limits, player_count: Size) {
-  require keeps_to(position, depth, limits, player_count)
+proof fn bounds_hold<G: Game>(bounds: Bounds, limits: Limits, position: G, depth: Int) {
+  require bounds.express(limits)
   decreases depth
 
-  claim if Bounds(limits, player_count) returns bounds { bounds.hold_for(position, depth) }
+  claim bounds.hold_for(position, depth) == keeps_to(position, depth, limits, bounds.player_count)
 
-  if not stops_at(position, depth) {
+  if stops_at(position, depth) {
+    same_scores_are_allowed(bounds, limits, position.scores())
+  } else {
     prove every move in position.moves() {
-      if Bounds(limits, player_count) returns bounds {
-        bounds.hold_for(position.after(move), depth - 1)
-      }
+      bounds.hold_for(position.after(move), depth - 1)
+        == keeps_to(position.after(move), depth - 1, limits, bounds.player_count)
     } by {
-      bounds_hold(position.after(move), depth - 1, limits, player_count)
+      bounds_hold(bounds, limits, position.after(move), depth - 1)
     }
   }
 }
 
-// Whether a player's aim is about the victim's score alone.
-spec fn Aims.is_about(self, player: Player, victim: Player, is_hostile: Bool) -> Bool {
-  0 <= player < @aim_of.size
-    and @aim_of[player].side == victim
-    and @aim_of[player].is_hostile == is_hostile
-    and every other in 0..@side_of.size { other == victim or @side_of[other] != victim }
+proof fn same_scores_are_allowed(bounds: Bounds, limits: Limits, scores: [Int]) {
+  require bounds.express(limits)
+
+  claim bounds.allows(scores) == limits.allow(scores, bounds.player_count)
+
+  if every score in scores { limits.lowest <= score <= limits.highest } {
+    sum_is_limited(scores, limits.lowest, limits.highest)
+  }
+}
+
+proof fn sum_is_limited(scores: [Int], low: Int, high: Int) {
+  require every score in scores { low <= score <= high }
+
+  claim low * scores.size <= scores.sum() <= high * scores.size
+}
+
+// A player who's in no team counts just one score.
+proof fn lone_player(assumption: Assumption, player: Player, scores: [Int], count: Int) {
+  require assumption is :selfish | :ganged_up(_), 0 <= player, 0 <= count <= scores.size
+
+  claim assumption.team_sum(player, scores, count)
+    == if player < count { scores[player] } else { 0 }
+
+  if count > 0 { lone_player(assumption, player, scores, count - 1) }
 }
 
 // Where a move stands in one rule's order, given where it stands in another's.
@@ -220,20 +307,17 @@ spec fn reordered(from: Ties, to: Ties, index: Int, count: Int) -> Int {
 // the gang could make the other search's move.
 proof fn gang_is_worst<G: Game>(
   bounds: Bounds,
-  gang: Aims,
   gang_ties: Ties,
-  free: Aims,
   free_ties: Ties,
   victim: Player,
   position: G,
   depth: Int,
 ) {
-  require bounds.hold_for(position, depth)
-  require gang.side_of.size == bounds.player_count, free.side_of.size == bounds.player_count
-  require free.is_about(victim, victim, false)
-  require every player in 0..bounds.player_count { gang.is_about(player, victim, player != victim) }
+  require bounds.hold_for(position, depth), 0 <= victim < bounds.player_count
   decreases depth
 
+  spec gang = Assumption.ganged_up(victim)
+  spec free = Assumption.selfish
   spec ganged_up = ending(gang, gang_ties, position, depth).scores()
   spec selfish = ending(free, free_ties, position, depth).scores()
 
@@ -254,13 +338,14 @@ proof fn gang_is_worst<G: Game>(
   in_free = reordered(gang_ties, free_ties, in_gang, count)
   next = position.after(gang_ties.in_order(position)[in_gang])
   prove identical(next, position.after(free_ties.in_order(position)[in_free]))
-  gang_is_worst(bounds, gang, gang_ties, free, free_ties, victim, next, depth - 1)
+  gang_is_worst(bounds, gang_ties, free_ties, victim, next, depth - 1)
   if position.turn() == victim {
     best_is_highest(free, free_ties, position, depth, in_free, count)
-    lone_side(free.side_of, victim, selfish, selfish.size)
-    lone_side(free.side_of, victim, ending(free, free_ties, next, depth - 1).scores(), selfish.size)
+    lone_player(free, victim, selfish, selfish.size)
+    lone_player(free, victim, ending(free, free_ties, next, depth - 1).scores(), selfish.size)
   } else {
     best_is_highest(gang, gang_ties, position, depth, in_gang, count)
-    lone_side(gang.side_of, victim, ending(gang, gang_ties, next, depth - 1).scores(), selfish.size)
+    lone_player(gang, victim, ganged_up, ganged_up.size)
+    lone_player(gang, victim, ending(gang, gang_ties, next, depth - 1).scores(), selfish.size)
   }
 }

@@ -28,6 +28,10 @@ fn Range.plus(self, other: Range) -> Range {
 type Bounds { player_count: Size, each: Range, total: Range }
 
 fn Bounds.new(limits: Limits, player_count: Size) -> Bounds fails Problem {
+  claim if succeeds {
+    result.player_count == player_count and result.express(limits)
+  }
+
   each = Range { low: limits.lowest, high: limits.highest }
   var total = Range { low: each.low * player_count, high: each.high * player_count }
   if limits.lowest_total is some(low) { total.low = max(total.low, low) }

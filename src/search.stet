@@ -9,8 +9,15 @@
 
 part of lookahead
 
-type Search { bounds: Bounds, aims: Aims, ties: Ties, prune: Bool }
+type Search {
+  bounds: Bounds,
+  assumption: ProofOnly<Assumption>,
+  aims: Aims,
+  ties: Ties,
+  prune: Bool,
+}
   claim @aims.side_of.size == @bounds.player_count
+  claim @aims.express(@assumption)
 
 // An outcome's scores, or just the side of the window that its worth is on.
 type Verdict = exact(List<Int>) | below | above
@@ -26,7 +33,8 @@ fn Search.new<G: Game>(game: G, assumption: Assumption, ties: Ties, prune: Bool)
   player_count = game.scores().size
   ties.check(player_count)
   aims = Aims(assumption.stances(player_count))
-  Search { bounds: Bounds(game.limits(), player_count), aims, ties, prune }
+  bounds = Bounds(game.limits(), player_count)
+  Search { bounds, assumption: proof_only(assumption), aims, ties, prune }
 }
 
 fn Search.mover<G: Game>(self, position: G) -> Player fails Problem {
@@ -44,10 +52,12 @@ fn Search.score<G: Game>(self, position: G, edit scored: Int) -> List<Int> fails
 
 // Whether a player would rather have one outcome than another that was found earlier.
 fn Search.prefers(self, player: Player, later: [Int], earlier: [Int]) -> Bool {
-  claim result == beats(@aims, @ties, player, later, earlier)
+  claim result == beats(@assumption, @ties, player, later, earlier)
 
   aim = @aims.aim_of[player]
   gain = @aims.worth(aim, later) - @aims.worth(aim, earlier)
+  proof value_is_worth(@aims, @assumption, player, later)
+  proof value_is_worth(@aims, @assumption, player, earlier)
   gain > 0 or (gain == 0 and @ties.prefers(player, later, earlier))
 }
 
@@ -62,7 +72,7 @@ fn Search.probe<G: Game>(
 ) -> Verdict fails Problem {
   proved require @aims.has(asker)
 
-  spec truth = ending(@aims, @ties, position, depth).scores()
+  spec truth = ending(@assumption, @ties, position, depth).scores()
 
   claim if @bounds.hold_for(position, depth) {
     succeeds and result.is_true_of(truth, @aims.value(asker, truth), window)
@@ -83,7 +93,7 @@ fn Search.probe<G: Game>(
   }
 
   proof if @bounds.hold_for(position, depth) {
-    outcome_is_allowed(@bounds, @aims, @ties, position, depth)
+    outcome_is_allowed(@bounds, @assumption, @ties, position, depth)
     values_are_limited(@bounds, @aims, asker, aim, truth)
   }
 
@@ -111,7 +121,7 @@ fn Search.best_outcome<G: Game>(
   proved require moves.size > 0, identical(moves, @ties.in_order(position))
 
   spec is_sound = @bounds.hold_for(position, depth)
-  spec truth = ending(@aims, @ties, position, depth).scores()
+  spec truth = ending(@assumption, @ties, position, depth).scores()
 
   claim if is_sound {
     succeeds and result.is_true_of(truth, @aims.value(@aims.aim_of[player], truth), window)
@@ -124,11 +134,11 @@ fn Search.best_outcome<G: Game>(
   var best: List<Int>? = none, wanted = window
   for index, move in moves {
     spec leader = ending_after(
-      @aims,
+      @assumption,
       @ties,
       position,
       depth,
-      best_index(@aims, @ties, position, depth, index),
+      best_index(@assumption, @ties, position, depth, index),
     ).scores()
 
     // The best so far is what the unpruned search would hold, unless that's below the window.
@@ -145,23 +155,28 @@ fn Search.best_outcome<G: Game>(
       }
     }
 
-    spec next = ending_after(@aims, @ties, position, depth, index).scores()
+    spec next = ending_after(@assumption, @ties, position, depth, index).scores()
     proof if is_sound {
       holds_after(@bounds, @ties, position, depth, index)
-      outcome_is_allowed(@bounds, @aims, @ties, position.after(move), depth - 1)
-      prove next == ending(@aims, @ties, position.after(move), depth - 1).scores()
+      outcome_is_allowed(@bounds, @assumption, @ties, position.after(move), depth - 1)
+      prove next == ending(@assumption, @ties, position.after(move), depth - 1).scores()
       value_is_limited(@bounds, @aims, aim, next)
-      best_is_highest(@aims, @ties, position, depth, index, moves.size)
+      best_is_highest(@assumption, @ties, position, depth, index, moves.size)
+      outcome_is_allowed(@bounds, @assumption, @ties, position, depth)
+      value_is_worth(@aims, @assumption, player, next)
+      value_is_worth(@aims, @assumption, player, truth)
+      leader_is_allowed(@bounds, @assumption, @ties, position, depth, index)
+      value_is_worth(@aims, @assumption, player, leader)
       if best is not none { tie_stands(@aims, @ties, player, next, leader) }
     }
 
     if wanted.low > ceiling {
       proof if is_sound {
-        outcome_is_allowed(@bounds, @aims, @ties, position, depth)
+        outcome_is_allowed(@bounds, @assumption, @ties, position, depth)
         value_is_limited(@bounds, @aims, aim, truth)
         if best is not none {
           value_is_limited(@bounds, @aims, aim, leader)
-          ceiling_stands(@bounds, @aims, @ties, position, depth, index, moves.size)
+          ceiling_stands(@bounds, @aims, @assumption, @ties, position, depth, index, moves.size)
         }
       }
 
@@ -206,14 +221,15 @@ fn Search.choose<G: Game>(
   claim if is_sound {
     succeeds
       and result.winner < result.tied.size
-      and result.tied[result.winner].index == best_index(@aims, @ties, position, depth, moves.size)
+      and result.tied[result.winner].index
+        == best_index(@assumption, @ties, position, depth, moves.size)
   }
 
   aim = @aims.aim_of[player]
   var tied = List<Candidate>(), winner = 0, wanted = @bounds.of_aim(aim)
   for index, move in moves {
-    spec best = best_index(@aims, @ties, position, depth, index)
-    spec leader = ending_after(@aims, @ties, position, depth, best).scores()
+    spec best = best_index(@assumption, @ties, position, depth, index)
+    spec leader = ending_after(@assumption, @ties, position, depth, best).scores()
 
     invariant if is_sound {
       if index == 0 {
@@ -226,11 +242,14 @@ fn Search.choose<G: Game>(
       }
     }
 
-    spec next = ending_after(@aims, @ties, position, depth, index).scores()
+    spec next = ending_after(@assumption, @ties, position, depth, index).scores()
     proof if is_sound {
       holds_after(@bounds, @ties, position, depth, index)
-      outcome_is_allowed(@bounds, @aims, @ties, position.after(move), depth - 1)
+      outcome_is_allowed(@bounds, @assumption, @ties, position.after(move), depth - 1)
       value_is_limited(@bounds, @aims, aim, next)
+      value_is_worth(@aims, @assumption, player, next)
+      leader_is_allowed(@bounds, @assumption, @ties, position, depth, index)
+      value_is_worth(@aims, @assumption, player, leader)
     }
 
     scores = match @probe(position.after(move), depth - 1, aim, wanted, edit scored) {

@@ -1,0 +1,75 @@
+// What the search's own types stand for, in the claims of its helpers. None of this is compiled.
+
+part of lookahead
+
+// The sum of a side's scores, among the first `count` players.
+spec fn side_sum(side_of: [Player], side: Player, scores: [Int], count: Int) -> Int {
+  if not 0 < count <= min(side_of.size, scores.size) { return 0 }
+  last = if side_of[count - 1] == side { scores[count - 1] } else { 0 }
+  side_sum(side_of, side, scores, count - 1) + last
+}
+
+spec fn Aims.value(self, aim: Aim, scores: [Int]) -> Int {
+  sum = side_sum(@side_of, aim.side, scores, @side_of.size)
+  if aim.is_hostile { -sum } else { sum }
+}
+
+spec fn Aims.has(self, aim: Aim) -> Bool {
+  0 <= aim.side < @side_of.size
+    and @side_of[aim.side] == aim.side
+    and aim.side_size == @side_of.count_of(aim.side)
+}
+
+spec fn Bounds.express(self, limits: Limits) -> Bool {
+  (fewest, most) = (limits.lowest * @player_count, limits.highest * @player_count)
+  @each.low == limits.lowest
+    and @each.high == limits.highest
+    and @total.low == (if limits.lowest_total is some(low) { max(fewest, low) } else { fewest })
+    and @total.high == (if limits.highest_total is some(high) { min(most, high) } else { most })
+}
+
+spec fn Bounds.allows(self, scores: [Int]) -> Bool {
+  scores.size == @player_count
+    and (every score in scores { @each.low <= score <= @each.high })
+    and @total.low <= scores.sum() <= @total.high
+}
+
+// Whether the stances put each player in just the team that lists them. `partial` is the members
+// that have been seen of the team that comes after `teams`.
+spec fn are_in_teams(stances: [Stance], teams: [List<Player>], partial: [Player]) -> Bool {
+  every player, stance in stances {
+    (stance is :selfish or stance is :team(number) and 0 <= number <= teams.size)
+      and (stance is :team(number) and number == teams.size) == partial.has(player)
+      and every number, members in teams { (stance == :team(number)) == members.has(player) }
+  }
+}
+
+// Whether each player's aim is about the very players that the assumption says, in the same way.
+spec fn Aims.express(self, assumption: Assumption) -> Bool {
+  opaque
+
+  every player, aim in @aim_of {
+    aim.is_hostile == (assumption.victim_of(player) is not none) and every other, side in @side_of {
+      (side == aim.side) == assumption.are_allies(assumption.victim_of(player) else player, other)
+    }
+  }
+}
+
+// Whether every turn within the depth is a real player's, and every position that the search could
+// stop at is within the limits.
+spec fn Bounds.hold_for<G: Game>(self, position: G, depth: Int) -> Bool {
+  decreases depth
+
+  if stops_at(position, depth) { return @allows(position.scores()) }
+  0 <= position.turn() < @player_count
+    and every move in position.moves() { @hold_for(position.after(move), depth - 1) }
+}
+
+// Whether a verdict tells the truth about an outcome.
+spec fn Verdict.is_true_of(self, scores: [Int], value: Int, window: Range) -> Bool {
+  match self {
+    :exact(found) => found == scores
+    :below => value < window.low
+    :above => value > window.high
+  }
+}
