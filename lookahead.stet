@@ -76,9 +76,20 @@ pub fn advise<G: Game>(
   ties: Ties,
   prune: Bool = true,
 ) -> Advice<G.Move> fails Problem {
-  claim if succeeds and keeps_its_word(game, depth) {
-    identical(result.line, line_to_ending(assumption, ties, game, depth))
+  spec is_valid = is_valid_request(game, assumption, ties)
+
+  // A good request is never refused, and gets what the unpruned search in src/definition.stet
+  // gives.
+  claim if is_valid and keeps_its_word(game, depth) {
+    succeeds
+      and identical(result.line, line_to_ending(assumption, ties, game, depth))
       and result.scores == ending(assumption, ties, game, depth).scores()
+  }
+
+  claim if not is_valid { fails }
+
+  proof if keeps_its_word(game, depth) {
+    kept_limits_can_be_met(game, depth, game.limits(), game.scores().size)
   }
 
   search = Search(game, assumption, ties, prune)

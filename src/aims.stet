@@ -33,6 +33,7 @@ fn check_player(player: Player, player_count: Size) fails Problem {
 }
 
 fn Assumption.stances(self, player_count: Size) -> List<Stance> fails Problem {
+  claim @fits(player_count) == (succeeds and victims_exist(result))
   claim if succeeds {
     result.size == player_count and every player, stance in result {
       @victim_of(player) == if stance is :hostile_to(victim) { victim } else { none }
@@ -75,6 +76,7 @@ fn Assumption.stances(self, player_count: Size) -> List<Stance> fails Problem {
 }
 
 fn team_stances(teams: [List<Player>], player_count: Size) -> List<Stance> fails Problem {
+  claim succeeds == teams_fit(teams, player_count)
   claim if succeeds {
     result.size == player_count and are_in_teams(result, teams, [])
   }
@@ -82,11 +84,18 @@ fn team_stances(teams: [List<Player>], player_count: Size) -> List<Stance> fails
   var stances = List.filled(player_count, Stance.selfish)
   for number, members in teams {
     invariant stances.size == player_count, are_in_teams(stances, teams[..number], [])
+    invariant teams_fit(teams[..number], player_count)
 
     for at, player in members {
       invariant stances.size == player_count, are_in_teams(stances, teams[..number], members[..at])
+      invariant every seen in members[..at] { 0 <= seen < player_count }
 
+      prove teams[number].has(player)
       check_player(player, player_count)
+      prove if stances[player] is :team(other) and other != number {
+        0 <= other < number and teams[other].has(player)
+      }
+
       if stances[player] is :team(other) and other != number { fail :in_two_teams(player) }
       stances[player] = :team(number)
     }
@@ -106,6 +115,7 @@ fn first_ally(stances: [Stance], player: Player) -> Player {
 }
 
 fn Aims.new(stances: [Stance]) -> Aims fails Problem {
+  claim succeeds == victims_exist(stances)
   claim if succeeds {
     result.side_of.size == stances.size and every player, stance in stances {
       (stance is :team(_) or result.side_of[player] == player)

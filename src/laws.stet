@@ -1,6 +1,39 @@
-// What the package promises, stated for any game.
+// What the package promises, stated for any game. The promises about one call are on `advise`.
 
 part of lookahead
+
+// Whether the assumption and the tie rule make sense for the game's number of players.
+pub spec fn is_valid_request<G: Game>(game: G, assumption: Assumption, ties: Ties) -> Bool {
+  assumption.fits(game.scores().size) and ties.fits(game.scores().size)
+}
+
+spec fn Assumption.fits(self, player_count: Int) -> Bool {
+  match self {
+    :selfish => true
+    :ganged_up(victim) => 0 <= victim < player_count
+    :teams(teams) => teams_fit(teams, player_count)
+    :mixed(stances) => stances.size == player_count and victims_exist(stances)
+  }
+}
+
+// Whether each member is a real player, who's in no other team.
+spec fn teams_fit(teams: [List<Player>], player_count: Int) -> Bool {
+  every number, members in teams {
+    every player in members {
+      0 <= player < player_count and every earlier in 0..number { not teams[earlier].has(player) }
+    }
+  }
+}
+
+spec fn victims_exist(stances: [Stance]) -> Bool {
+  every stance in stances {
+    if stance is :hostile_to(victim) { 0 <= victim < stances.size }
+  }
+}
+
+spec fn Ties.fits(self, player_count: Int) -> Bool {
+  if self is :help(player) | :hurt(player) { 0 <= player < player_count } else { true }
+}
 
 pub spec fn Limits.allow(self, scores: [Int], player_count: Int) -> Bool {
   scores.size == player_count
@@ -24,6 +57,8 @@ pub spec fn keeps_its_word<G: Game>(game: G, depth: Int) -> Bool {
   keeps_to(game, depth, game.limits(), game.scores().size)
 }
 
+// This law and the last one compare calls that give advice. `advise` itself claims that a valid
+// request is never refused.
 pub proof fn pruning_changes_nothing<G: Game>(
   game: G,
   depth: Size,

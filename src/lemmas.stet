@@ -282,6 +282,24 @@ proof fn same_scores_are_allowed(bounds: Bounds, limits: Limits, scores: [Int]) 
   }
 }
 
+proof fn kept_limits_can_be_met<G: Game>(
+  position: G,
+  depth: Int,
+  limits: Limits,
+  player_count: Int,
+) {
+  require keeps_to(position, depth, limits, player_count)
+  decreases depth
+
+  claim limits.can_be_met(player_count)
+
+  if stops_at(position, depth) {
+    sum_is_limited(position.scores(), limits.lowest, limits.highest)
+  } else {
+    kept_limits_can_be_met(position.after(position.moves()[0]), depth - 1, limits, player_count)
+  }
+}
+
 proof fn sum_is_limited(scores: [Int], low: Int, high: Int) {
   require every score in scores { low <= score <= high }
 

@@ -28,6 +28,7 @@ fn Range.plus(self, other: Range) -> Range {
 type Bounds { player_count: Size, each: Range, total: Range }
 
 fn Bounds.new(limits: Limits, player_count: Size) -> Bounds fails Problem {
+  claim succeeds == limits.can_be_met(player_count)
   claim if succeeds {
     result.player_count == player_count and result.express(limits)
   }

@@ -20,12 +20,28 @@ spec fn Aims.has(self, aim: Aim) -> Bool {
     and aim.side_size == @side_of.count_of(aim.side)
 }
 
+// The lowest and the highest total that all four limits leave.
+spec fn Limits.least_total(self, player_count: Int) -> Int {
+  if @lowest_total is some(low) { max(@lowest * player_count, low) } else { @lowest * player_count }
+}
+
+spec fn Limits.greatest_total(self, player_count: Int) -> Int {
+  if @highest_total is some(high) {
+    min(@highest * player_count, high)
+  } else {
+    @highest * player_count
+  }
+}
+
+spec fn Limits.can_be_met(self, player_count: Int) -> Bool {
+  @least_total(player_count) <= @greatest_total(player_count)
+}
+
 spec fn Bounds.express(self, limits: Limits) -> Bool {
-  (fewest, most) = (limits.lowest * @player_count, limits.highest * @player_count)
   @each.low == limits.lowest
     and @each.high == limits.highest
-    and @total.low == (if limits.lowest_total is some(low) { max(fewest, low) } else { fewest })
-    and @total.high == (if limits.highest_total is some(high) { min(most, high) } else { most })
+    and @total.low == limits.least_total(@player_count)
+    and @total.high == limits.greatest_total(@player_count)
 }
 
 spec fn Bounds.allows(self, scores: [Int]) -> Bool {

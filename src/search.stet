@@ -30,6 +30,16 @@ type Candidate { index: Size, scores: List<Int> }
 
 fn Search.new<G: Game>(game: G, assumption: Assumption, ties: Ties, prune: Bool) -> Search
     fails Problem {
+  claim succeeds
+    == (is_valid_request(game, assumption, ties) and game.limits().can_be_met(game.scores().size))
+  claim if succeeds {
+    result.bounds.player_count == game.scores().size
+      and result.bounds.express(game.limits())
+      and result.assumption == assumption
+      and identical(result.ties, ties)
+      and result.prune == prune
+  }
+
   player_count = game.scores().size
   ties.check(player_count)
   aims = Aims(assumption.stances(player_count))
