@@ -84,6 +84,7 @@ pub fn advise<G: Game>(
     succeeds
       and identical(result.line, line_to_ending(assumption, ties, game, depth))
       and result.scores == ending(assumption, ties, game, depth).scores()
+      and identical(result.kingmakers, kingmakers_to_ending(assumption, ties, game, depth, 0))
   }
 
   claim if not is_valid { fails }
@@ -106,6 +107,7 @@ fn Search.advice<G: Game>(self, game: G, depth: Size) -> Advice<G.Move> fails Pr
     succeeds
       and identical(result.line, line_to_ending(@assumption, @ties, game, depth))
       and result.scores == ending(@assumption, @ties, game, depth).scores()
+      and identical(result.kingmakers, kingmakers_to_ending(@assumption, @ties, game, depth, 0))
   }
 
   var position = copy game, line = List<Step<G.Move>>(), kingmakers = List<Kingmaker<G.Move>>()
@@ -123,27 +125,60 @@ fn Search.advice<G: Game>(self, game: G, depth: Size) -> Advice<G.Move> fails Pr
         )
     }
 
+    invariant if is_sound {
+      identical(
+        kingmakers + kingmakers_to_ending(@assumption, @ties, position, depth - step, step),
+        kingmakers_to_ending(@assumption, @ties, game, depth, 0),
+      )
+    }
+
     moves = @ties.ordered_moves(position)
     if moves.is_empty() { break }
     player = @mover(position)
-
-    // A forced move needs no @
-    var chosen = 0
-    if moves.size > 1 {
-      choice = @choose(position, player, moves, depth - step, edit scored)
-      winner = choice.tied[choice.winner]
-      chosen = winner.index
-
-      var tied =
-        choice.tied.map(each => Alternative { move: moves[each.index], scores: each.scores })
-      if @ties is :last_listed { tied.reverse() }
-      if find_kingmaker(step, player, winner.scores, tied) is some(found) { kingmakers.push(found) }
-    }
-
-    line.push(Step { player, move: moves[chosen] })
-    position = position.after(moves[chosen])
+    (move, kingmaker) = @play(position, player, moves, depth - step, step, edit scored)
+    if kingmaker is some(found) { kingmakers.push(found) }
+    position = position.after(move)
+    line.push(Step { player, move })
   }
 
   scores = @score(position, edit scored)
   Advice { line, scores, kingmakers, positions_scored: scored }
+}
+
+// Returns the move at one step of the line, and a report if that makes the player a kingmaker.
+fn Search.play<G: Game>(
+  self,
+  position: G,
+  player: Player,
+  moves: [G.Move],
+  depth: Size,
+  step: Size,
+  edit scored: Int,
+) -> (G.Move, Kingmaker<G.Move>?) fails Problem {
+  require depth > 0
+  proved require player == position.turn(), 0 <= player < @bounds.player_count
+  proved require moves.size > 0, identical(moves, @ties.in_order(position))
+
+  spec truth = ending(@assumption, @ties, position, depth).scores()
+
+  claim if @bounds.hold_for(position, depth) {
+    succeeds
+      and identical(result.0, moves[best_index(@assumption, @ties, position, depth, moves.size)])
+      and identical(
+        if result.1 is some(found) { [found] } else { [] },
+        kingmaker_at(@assumption, @ties, position, depth, step),
+      )
+  }
+
+  // A forced move needs no search.
+  if moves.size == 1 {
+    proof forced_move_affects_nobody(@assumption, @ties, position, depth, step)
+    return (moves[0], none)
+  }
+
+  choice = @choose(position, player, moves, depth, edit scored)
+  winner = choice.tied[choice.winner]
+  tied = if @ties is :last_listed { choice.tied.reversed() } else { choice.tied }
+  proof ties_in_the_games_order(@assumption, @ties, position, depth, truth)
+  (winner.move, find_kingmaker(step, player, winner.scores, tied))
 }

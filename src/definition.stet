@@ -124,3 +124,90 @@ spec fn line_to_ending<G: Game>(
   [Step { player: position.turn(), move }]
     + line_to_ending(assumption, ties, position.after(move), depth - 1)
 }
+
+// Each of some moves, with the scores that it would end in.
+spec fn options<G: Game>(
+  assumption: Assumption,
+  ties: Ties,
+  position: G,
+  depth: Int,
+  moves: [G.Move],
+) -> [Alternative<G.Move>] {
+  moves.map(move => Alternative {
+    move,
+    scores: ending(assumption, ties, position.after(move), depth - 1).scores(),
+  })
+}
+
+// The options that are exactly as good for a player as some scores are.
+spec fn as_good_as<Move: Owned + Copy>(
+  assumption: Assumption,
+  player: Player,
+  scores: [Int],
+  choices: [Alternative<Move>],
+) -> [Alternative<Move>] {
+  choices.filter(each => assumption.worth(player, each.scores) == assumption.worth(player, scores))
+}
+
+// Whether a player would change someone else's score by picking one outcome over the expected one.
+spec fn affects(player: Player, other: Player, expected: [Int], scores: [Int]) -> Bool {
+  other != player and scores.get(other) != expected.get(other)
+}
+
+spec fn affects_anyone(player: Player, expected: [Int], scores: [Int]) -> Bool {
+  any other in 0..expected.size { affects(player, other, expected, scores) }
+}
+
+spec fn affected_players<Move: Owned + Copy>(
+  player: Player,
+  expected: [Int],
+  tied: [Alternative<Move>],
+) -> [Int] {
+  range_list(0, expected.size)
+    .filter(other => tied.any(each => affects(player, other, expected, each.scores)))
+}
+
+// The report on a player who has some equally good options. It's empty if they affect nobody else.
+spec fn report<Move: Owned + Copy>(
+  step: Size,
+  player: Player,
+  expected: List<Int>,
+  tied: [Alternative<Move>],
+) -> [Kingmaker<Move>] {
+  affected = affected_players(player, expected, tied)
+  alternatives = tied.filter(each => affects_anyone(player, expected, each.scores))
+  if affected.is_empty() { [] } else { [Kingmaker { step, player, affected, alternatives }] }
+}
+
+// The report on the player whose turn it is, in a position that's `step` moves from the start.
+spec fn kingmaker_at<G: Game>(
+  assumption: Assumption,
+  ties: Ties,
+  position: G,
+  depth: Int,
+  step: Size,
+) -> [Kingmaker<G.Move>] {
+  opaque
+
+  expected = ending(assumption, ties, position, depth).scores()
+  all = options(assumption, ties, position, depth, position.moves())
+  report(step, position.turn(), expected, as_good_as(assumption, position.turn(), expected, all))
+}
+
+// Those reports for each step of the line.
+spec fn kingmakers_to_ending<G: Game>(
+  assumption: Assumption,
+  ties: Ties,
+  position: G,
+  depth: Int,
+  step: Int,
+) -> [Kingmaker<G.Move>] {
+  decreases depth
+
+  if stops_at(position, depth) { return [] }
+  here = Size.of(step) else return []
+  move =
+    ties.in_order(position)[best_index(assumption, ties, position, depth, position.moves().size)]
+  kingmaker_at(assumption, ties, position, depth, here)
+    + kingmakers_to_ending(assumption, ties, position.after(move), depth - 1, step + 1)
+}

@@ -24,11 +24,30 @@ fn find_kingmaker<Move: Owned + Copy>(
   expected: [Int],
   tied: [Alternative<Move>],
 ) -> Kingmaker<Move>? {
-  var others = List.filled_by(expected.size, other => other)
-  others.retain(other => other != player)
-  affected = others.filter(other => tied.any(each => each.scores[other] != expected[other]))
+  spec is_sound = every each in tied { each.scores.size == expected.size }
+
+  claim if is_sound {
+    identical(
+      if result is some(found) { [found] } else { [] },
+      report(step, player, expected, tied),
+    )
+  }
+
+  players = List.filled_by(expected.size, other => other)
+  affected = players.filter(
+    other => other != player and tied.any(each => each.scores[other] != expected[other])
+  )
+  prove players == range_list(0, expected.size)
+  prove if is_sound { affected == affected_players(player, expected, tied) }
   if affected.is_empty() { return none }
 
   alternatives = tied.filter(each => affected.any(other => each.scores[other] != expected[other]))
+  prove if is_sound {
+    every each in tied {
+      affected.any(other => each.scores[other] != expected[other])
+        == affects_anyone(player, expected, each.scores)
+    }
+  }
+
   Kingmaker { step, player, affected, alternatives }
 }

@@ -69,7 +69,9 @@ pub proof fn pruning_changes_nothing<G: Game>(
 
   claim if advise(game, depth, assumption, ties, prune: false) returns unpruned {
     if advise(game, depth, assumption, ties, prune: true) returns pruned {
-      identical(pruned.line, unpruned.line) and pruned.scores == unpruned.scores
+      identical(pruned.line, unpruned.line)
+        and pruned.scores == unpruned.scores
+        and identical(pruned.kingmakers, unpruned.kingmakers)
     }
   }
 }
@@ -96,6 +98,65 @@ pub proof fn ties_follow_the_rule<G: Game>(
 
   if other < count - 1 {
     ties_follow_the_rule(assumption, ties, position, depth, other, count - 1)
+  }
+}
+
+// If a player could change someone else's score at no cost, the report names them and that move.
+pub proof fn no_kingmaker_is_missed<G: Game>(
+  assumption: Assumption,
+  ties: Ties,
+  position: G,
+  depth: Int,
+  step: Size,
+  index: Int,
+  other: Player,
+) {
+  require 0 <= index < position.moves().size
+
+  spec (player, move) = (position.turn(), position.moves()[index])
+  spec expected = ending(assumption, ties, position, depth).scores()
+  spec scores = ending(assumption, ties, position.after(move), depth - 1).scores()
+
+  require assumption.worth(player, scores) == assumption.worth(player, expected)
+  require other != player,
+    0 <= other < min(scores.size, expected.size),
+    scores[other] != expected[other]
+
+  claim any found in kingmaker_at(assumption, ties, position, depth, step) {
+    found.step == step
+      and found.player == player
+      and found.affected.has(other)
+      and any each in found.alternatives { identical(each.move, move) and each.scores == scores }
+  }
+
+  all = options(assumption, ties, position, depth, position.moves())
+  report_has(assumption, step, player, expected, all, index, other)
+}
+
+// A report always has a legal move that costs the player nothing, and changes someone else's score.
+pub proof fn no_kingmaker_is_made_up<G: Game>(
+  assumption: Assumption,
+  ties: Ties,
+  position: G,
+  depth: Int,
+  step: Size,
+) {
+  spec player = position.turn()
+  spec expected = ending(assumption, ties, position, depth).scores()
+
+  claim every found in kingmaker_at(assumption, ties, position, depth, step) {
+    not found.affected.is_empty() and every other in found.affected {
+      other != player
+        and any each in found.alternatives { each.scores.get(other) != expected.get(other) }
+    }
+  }
+
+  claim every found in kingmaker_at(assumption, ties, position, depth, step) {
+    every each in found.alternatives {
+      (any move in position.moves() { identical(each.move, move) })
+        and each.scores == ending(assumption, ties, position.after(each.move), depth - 1).scores()
+        and assumption.worth(player, each.scores) == assumption.worth(player, expected)
+    }
   }
 }
 

@@ -183,6 +183,164 @@ proof fn best_is_highest<G: Game>(
   }
 }
 
+// How the moves that are tied for best change when one more is weighed.
+proof fn ties_after_one_more<G: Game>(
+  assumption: Assumption,
+  ties: Ties,
+  position: G,
+  depth: Int,
+  index: Int,
+) {
+  require depth > 0, 0 <= index < position.moves().size
+
+  spec player = position.turn()
+  spec all = options(assumption, ties, position, depth, ties.in_order(position))
+  spec next = ending_after(assumption, ties, position, depth, index).scores()
+  spec leader = ending_after(
+    assumption,
+    ties,
+    position,
+    depth,
+    best_index(assumption, ties, position, depth, index),
+  ).scores()
+  spec new_leader = ending_after(
+    assumption,
+    ties,
+    position,
+    depth,
+    best_index(assumption, ties, position, depth, index + 1),
+  ).scores()
+  spec gain = assumption.worth(player, next) - assumption.worth(player, leader)
+  spec earlier = as_good_as(assumption, player, leader, all[..index])
+
+  claim identical(all[index], Alternative { move: ties.in_order(position)[index], scores: next })
+  claim identical(
+    as_good_as(assumption, player, new_leader, all[..index + 1]),
+    if gain > 0 { [all[index]] } else if gain == 0 { earlier + [all[index]] } else { earlier },
+  )
+
+  prove every at in 0..index {
+    assumption.worth(player, all[at].scores) <= assumption.worth(player, leader)
+  } by {
+    best_is_highest(assumption, ties, position, depth, at, index)
+  }
+
+  one_more_option(assumption, player, leader, new_leader, all, index)
+}
+
+proof fn one_more_option<Move: Owned + Copy>(
+  assumption: Assumption,
+  player: Player,
+  leader: [Int],
+  new_leader: [Int],
+  all: [Alternative<Move>],
+  index: Int,
+) {
+  require 0 <= index < all.size
+
+  spec top = assumption.worth(player, leader)
+  spec gain = assumption.worth(player, all[index].scores) - top
+  spec earlier = as_good_as(assumption, player, leader, all[..index])
+
+  require every at in 0..index { assumption.worth(player, all[at].scores) <= top }
+  require assumption.worth(player, new_leader) == top + max(gain, 0)
+
+  claim identical(
+    as_good_as(assumption, player, new_leader, all[..index + 1]),
+    if gain > 0 { [all[index]] } else if gain == 0 { earlier + [all[index]] } else { earlier },
+  )
+}
+
+// The ties that are found in the rule's order are the game's, once that order is undone.
+proof fn ties_in_the_games_order<G: Game>(
+  assumption: Assumption,
+  ties: Ties,
+  position: G,
+  depth: Int,
+  scores: [Int],
+) {
+  spec listed = options(assumption, ties, position, depth, position.moves())
+  spec weighed = options(assumption, ties, position, depth, ties.in_order(position))
+  spec found = as_good_as(assumption, position.turn(), scores, weighed)
+
+  claim identical(
+    as_good_as(assumption, position.turn(), scores, listed),
+    if ties is :last_listed { found.reversed() } else { found },
+  )
+
+  if ties is :last_listed {
+    prove identical(weighed, listed.reversed())
+    reversed_options(assumption, position.turn(), scores, listed)
+  }
+}
+
+proof fn reversed_options<Move: Owned + Copy>(
+  assumption: Assumption,
+  player: Player,
+  scores: [Int],
+  all: [Alternative<Move>],
+) {
+  decreases all.size
+
+  claim identical(
+    as_good_as(assumption, player, scores, all.reversed()).reversed(),
+    as_good_as(assumption, player, scores, all),
+  )
+
+  if all.size > 0 {
+    reversed_options(assumption, player, scores, all[..all.size - 1])
+    prove identical(all.reversed(), [all[all.size - 1]] + all[..all.size - 1].reversed())
+  }
+}
+
+proof fn report_has<Move: Owned + Copy>(
+  assumption: Assumption,
+  step: Size,
+  player: Player,
+  expected: List<Int>,
+  all: [Alternative<Move>],
+  index: Int,
+  other: Player,
+) {
+  require 0 <= index < all.size,
+    0 <= other < expected.size,
+    affects(player, other, expected, all[index].scores)
+  require assumption.worth(player, all[index].scores) == assumption.worth(player, expected)
+
+  spec tied = as_good_as(assumption, player, expected, all)
+  spec found = report(step, player, expected, tied)
+
+  claim found.size == 1,
+    found[0].affected.has(other),
+    any each in found[0].alternatives { identical(each, all[index]) }
+
+  prove range_list(0, expected.size)[other] == other
+  prove any each in tied { identical(each, all[index]) }
+  prove affects_anyone(player, expected, all[index].scores)
+}
+
+proof fn forced_move_affects_nobody<G: Game>(
+  assumption: Assumption,
+  ties: Ties,
+  position: G,
+  depth: Int,
+  step: Size,
+) {
+  require depth > 0, position.moves().size == 1
+
+  spec expected = ending(assumption, ties, position, depth).scores()
+  spec tied = as_good_as(
+    assumption,
+    position.turn(),
+    expected,
+    options(assumption, ties, position, depth, position.moves()),
+  )
+
+  claim report(step, position.turn(), expected, tied).is_empty()
+
+  prove every each in tied { each.scores == expected }
+}
+
 proof fn tie_stands(aims: Aims, ties: Ties, player: Player, one: List<Int>, other: List<Int>) {
   require 0 <= player < aims.aim_of.size
   require one.size == aims.side_of.size, other.size == aims.side_of.size

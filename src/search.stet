@@ -23,10 +23,7 @@ type Search {
 type Verdict = exact(List<Int>) | below | above
 
 // All the moves that are best for a player's aim, and which of them the tie rule picks.
-type Choice { tied: List<Candidate>, winner: Size }
-
-// A move, by its place in the list, and the scores that it's expected to end in.
-type Candidate { index: Size, scores: List<Int> }
+type Choice<Move: Owned> { tied: List<Alternative<Move>>, winner: Size }
 
 fn Search.new<G: Game>(game: G, assumption: Assumption, ties: Ties, prune: Bool) -> Search
     fails Problem {
@@ -221,22 +218,29 @@ fn Search.choose<G: Game>(
   moves: [G.Move],
   depth: Size,
   edit scored: Int,
-) -> Choice fails Problem {
+) -> Choice<G.Move> fails Problem {
   require depth > 0
   proved require player == position.turn(), 0 <= player < @bounds.player_count
   proved require moves.size > 0, identical(moves, @ties.in_order(position))
 
   spec is_sound = @bounds.hold_for(position, depth)
+  spec truth = ending(@assumption, @ties, position, depth).scores()
+  spec all = options(@assumption, @ties, position, depth, moves)
 
   claim if is_sound {
     succeeds
+      and identical(result.tied, as_good_as(@assumption, player, truth, all))
       and result.winner < result.tied.size
-      and result.tied[result.winner].index
-        == best_index(@assumption, @ties, position, depth, moves.size)
+      and identical(
+        result.tied[result.winner].move,
+        moves[best_index(@assumption, @ties, position, depth, moves.size)],
+      )
+      and result.tied[result.winner].scores == truth
+      and every each in result.tied { each.scores.size == truth.size }
   }
 
   aim = @aims.aim_of[player]
-  var tied = List<Candidate>(), winner = 0, wanted = @bounds.of_aim(aim)
+  var tied = List<Alternative<G.Move>>(), winner = 0, wanted = @bounds.of_aim(aim)
   for index, move in moves {
     spec best = best_index(@assumption, @ties, position, depth, index)
     spec leader = ending_after(@assumption, @ties, position, depth, best).scores()
@@ -246,14 +250,23 @@ fn Search.choose<G: Game>(
         tied.is_empty() and winner == 0 and wanted.low == @bounds.of_aim(aim).low
       } else {
         0 <= winner < tied.size
-          and tied[winner].index == best
+          and identical(tied[winner].move, moves[best])
           and tied[winner].scores == leader
           and wanted.low <= @aims.value(aim, leader)
       }
     }
 
+    invariant if is_sound {
+      identical(tied, as_good_as(@assumption, player, leader, all[..index]))
+    }
+
+    invariant if is_sound {
+      every each in tied { each.scores.size == @bounds.player_count }
+    }
+
     spec next = ending_after(@assumption, @ties, position, depth, index).scores()
     proof if is_sound {
+      ties_after_one_more(@assumption, @ties, position, depth, index)
       holds_after(@bounds, @ties, position, depth, index)
       outcome_is_allowed(@bounds, @assumption, @ties, position.after(move), depth - 1)
       value_is_limited(@bounds, @aims, aim, next)
@@ -280,8 +293,12 @@ fn Search.choose<G: Game>(
       }
     }
 
-    tied.push(Candidate { index, scores })
+    tied.push(Alternative { move, scores })
     if @prune { wanted.low = worth }
+  }
+
+  proof if is_sound {
+    outcome_is_allowed(@bounds, @assumption, @ties, position, depth)
   }
 
   Choice { tied, winner }
