@@ -89,13 +89,24 @@ pub fn advise<G: Game>(
 
   claim if not is_valid { fails }
 
+  // With no pruning, a game that breaks its word anywhere within the depth is refused.
+  claim if not prune and not keeps_its_word(game, depth) { fails }
+
+  // Whatever the game does, the advice has no score outside the limits, and no made-up player.
+  claim if succeeds {
+    game.limits().allow(result.scores, game.scores().size)
+      and every step in result.line { 0 <= step.player < game.scores().size }
+  }
+
   proof if keeps_its_word(game, depth) {
     kept_limits_can_be_met(game, depth, game.limits(), game.scores().size)
   }
 
   search = Search(game, assumption, ties, prune)
   proof bounds_hold(search.bounds, game.limits(), game, depth)
-  search.advice(game, depth)
+  advice = search.advice(game, depth)
+  proof same_scores_are_allowed(search.bounds, game.limits(), advice.scores)
+  advice
 }
 
 // Plays out the expected line, with a search at each step. Each of those is a move shallower than
@@ -108,6 +119,12 @@ fn Search.advice<G: Game>(self, game: G, depth: Size) -> Advice<G.Move> fails Pr
       and identical(result.line, line_to_ending(@assumption, @ties, game, depth))
       and result.scores == ending(@assumption, @ties, game, depth).scores()
       and identical(result.kingmakers, kingmakers_to_ending(@assumption, @ties, game, depth, 0))
+  }
+
+  claim if succeeds {
+    (@prune or is_sound)
+      and @bounds.allows(result.scores)
+      and every step in result.line { 0 <= step.player < @bounds.player_count }
   }
 
   var position = copy game, line = List<Step<G.Move>>(), kingmakers = List<Kingmaker<G.Move>>()
@@ -131,6 +148,9 @@ fn Search.advice<G: Game>(self, game: G, depth: Size) -> Advice<G.Move> fails Pr
         kingmakers_to_ending(@assumption, @ties, game, depth, 0),
       )
     }
+
+    invariant if not @prune and @bounds.hold_for(position, depth - step) { is_sound }
+    invariant every earlier in line { 0 <= earlier.player < @bounds.player_count }
 
     moves = @ties.ordered_moves(position)
     if moves.is_empty() { break }
@@ -168,6 +188,11 @@ fn Search.play<G: Game>(
         if result.1 is some(found) { [found] } else { [] },
         kingmaker_at(@assumption, @ties, position, depth, step),
       )
+  }
+
+  // What follows a forced move is left for the later steps to check.
+  claim if succeeds and not @prune and @bounds.hold_for(position.after(result.0), depth - 1) {
+    @bounds.hold_for(position, depth)
   }
 
   // A forced move needs no search.

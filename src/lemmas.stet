@@ -61,6 +61,52 @@ proof fn values_are_limited(bounds: Bounds, aims: Aims, first: Aim, second: Aim,
   }
 }
 
+proof fn aim_has_a_range(bounds: Bounds, aims: Aims, aim: Aim) {
+  require aims.side_of.size == bounds.player_count, aims.has(aim)
+
+  claim bounds.of_aim(aim).low <= bounds.of_aim(aim).high
+
+  groups_fit(bounds, aim.side_size, 0)
+}
+
+// A window that has all of one aim's range is restated as one that has all of the other's.
+proof fn restating_loses_nothing(bounds: Bounds, aims: Aims, first: Aim, second: Aim) {
+  require aims.side_of.size == bounds.player_count,
+    aims.has(first),
+    aims.has(second),
+    first != second
+
+  claim bounds.of_both(first, second).low <= bounds.of_aim(first).high + bounds.of_aim(second).low
+  claim bounds.of_both(first, second).high >= bounds.of_aim(first).low + bounds.of_aim(second).high
+
+  if first.side != second.side {
+    sides_fit(aims.side_of, first.side, second.side)
+    groups_fit(bounds, first.side_size, second.side_size)
+    aim_has_a_range(bounds, aims, first)
+  }
+}
+
+proof fn sides_fit(side_of: [Player], first: Player, second: Player) {
+  require first != second
+
+  claim side_of.count_of(first) + side_of.count_of(second) <= side_of.size
+}
+
+proof fn groups_fit(bounds: Bounds, first: Size, second: Size) {
+  require bounds.player_count > 0, first + second <= bounds.player_count
+
+  spec (one, other, both) =
+    (bounds.of_group(first), bounds.of_group(second), bounds.of_group(first + second))
+
+  claim one.low <= one.high, both.low <= one.high + other.low, both.high >= one.low + other.high
+
+  rest = bounds.player_count - first - second
+  prove bounds.each.low <= bounds.each.high
+  prove bounds.each.low * first <= bounds.each.high * first
+  prove bounds.each.low * second <= bounds.each.high * second
+  prove bounds.each.low * rest <= bounds.each.high * rest
+}
+
 proof fn teams_are_shared(stances: [Stance], teams: [List<Player>], one: Player, other: Player) {
   require are_in_teams(stances, teams, []), 0 <= one < stances.size, 0 <= other < stances.size
 
@@ -104,6 +150,20 @@ proof fn holds_after<G: Game>(bounds: Bounds, ties: Ties, position: G, depth: In
   require bounds.hold_for(position, depth), depth > 0, 0 <= index < position.moves().size
 
   claim bounds.hold_for(position.after(ties.in_order(position)[index]), depth - 1)
+}
+
+proof fn holds_before<G: Game>(bounds: Bounds, ties: Ties, position: G, depth: Int) {
+  require not stops_at(position, depth), 0 <= position.turn() < bounds.player_count
+  require bounds.hold_after(position, depth, ties.in_order(position), position.moves().size)
+
+  claim bounds.hold_for(position, depth)
+
+  count = position.moves().size
+  prove every index, move in position.moves() {
+    bounds.hold_for(position.after(move), depth - 1)
+  } by {
+    prove identical(move, ties.in_order(position)[reordered(:first_listed, ties, index, count)])
+  }
 }
 
 proof fn outcome_is_allowed<G: Game>(

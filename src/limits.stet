@@ -26,6 +26,9 @@ fn Range.plus(self, other: Range) -> Range {
 
 // The limits of a game with a known number of players, with any that were left out filled in.
 type Bounds { player_count: Size, each: Range, total: Range }
+  claim Int.min_value() <= @each.low <= Int.max_value(),
+    Int.min_value() <= @each.high <= Int.max_value()
+  claim @each.low * @player_count <= @total.low <= @total.high <= @each.high * @player_count
 
 fn Bounds.new(limits: Limits, player_count: Size) -> Bounds fails Problem {
   claim succeeds == limits.can_be_met(player_count)

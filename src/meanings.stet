@@ -89,3 +89,26 @@ spec fn Verdict.is_true_of(self, scores: [Int], value: Int, window: Range) -> Bo
     :above => value > window.high
   }
 }
+
+// Whether a verdict could be true of some scores that are within the limits. `range` is what those
+// can be worth.
+spec fn Verdict.is_possible(self, bounds: Bounds, range: Range, window: Range) -> Bool {
+  match self {
+    :exact(found) => bounds.allows(found)
+    :below => range.low < window.low
+    :above => range.high > window.high
+  }
+}
+
+spec fn Range.covers(self, other: Range) -> Bool { @low <= other.low and other.high <= @high }
+
+// Whether the bounds hold after each of the first `count` moves.
+spec fn Bounds.hold_after<G: Game>(
+  self,
+  position: G,
+  depth: Int,
+  moves: [G.Move],
+  count: Int,
+) -> Bool {
+  every index, move in moves { index >= count or @hold_for(position.after(move), depth - 1) }
+}

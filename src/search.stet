@@ -85,6 +85,12 @@ fn Search.probe<G: Game>(
     succeeds and result.is_true_of(truth, @aims.value(asker, truth), window)
   }
 
+  // These two hold even for a game that breaks its word.
+  claim if succeeds { result.is_possible(@bounds, @bounds.of_aim(asker), window) }
+  claim if succeeds and not @prune and window.covers(@bounds.of_aim(asker)) {
+    @bounds.hold_for(position, depth)
+  }
+
   claim terminates
   decreases (depth, 1)
 
@@ -106,6 +112,9 @@ fn Search.probe<G: Game>(
 
   // What's too good for this player leaves too little for the asker, and the other way round.
   restated = @bounds.of_both(asker, aim).plus(window.negated())
+  proof restating_loses_nothing(@bounds, @aims, asker, aim)
+  prove if window.low <= @bounds.of_aim(asker).low { restated.high >= @bounds.of_aim(aim).high }
+  prove if window.high >= @bounds.of_aim(asker).high { restated.low <= @bounds.of_aim(aim).low }
   match @best_outcome(position, player, moves, depth, restated, edit scored) {
     :exact(scores) => :exact(scores)
     :below => :above
@@ -134,10 +143,17 @@ fn Search.best_outcome<G: Game>(
     succeeds and result.is_true_of(truth, @aims.value(@aims.aim_of[player], truth), window)
   }
 
+  spec range = @bounds.of_aim(@aims.aim_of[player])
+  spec sees_all = not @prune and window.covers(range)
+
+  claim if succeeds { result.is_possible(@bounds, range, window) }
+  claim if succeeds and sees_all { @bounds.hold_for(position, depth) }
+
   decreases (depth, 0)
 
   aim = @aims.aim_of[player]
   ceiling = @bounds.of_aim(aim).high
+  proof aim_has_a_range(@bounds, @aims, aim)
   var best: List<Int>? = none, wanted = window
   for index, move in moves {
     spec leader = ending_after(
@@ -160,6 +176,16 @@ fn Search.best_outcome<G: Game>(
       } else {
         wanted.low == window.low and (index == 0 or @aims.value(aim, leader) < window.low)
       }
+    }
+
+    invariant if best is some(found) {
+      @bounds.allows(found)
+    } else {
+      wanted.low == window.low and (index == 0 or range.low < window.low)
+    }
+
+    invariant if sees_all {
+      wanted.low == window.low and @bounds.hold_after(position, depth, moves, index)
     }
 
     spec next = ending_after(@assumption, @ties, position, depth, index).scores()
@@ -195,6 +221,7 @@ fn Search.best_outcome<G: Game>(
       :above => return :above
       :exact(scores) => {
         worth = @aims.worth(aim, scores)
+        proof value_is_limited(@bounds, @aims, aim, scores)
         if worth > wanted.high { return :above }
         if worth < wanted.low { continue }
         if best is some(rival) and not @prefers(player, scores, rival) { continue }
@@ -206,6 +233,7 @@ fn Search.best_outcome<G: Game>(
     }
   }
 
+  proof if sees_all { holds_before(@bounds, @ties, position, depth) }
   :exact(best else return :below)
 }
 
@@ -239,6 +267,8 @@ fn Search.choose<G: Game>(
       and every each in result.tied { each.scores.size == truth.size }
   }
 
+  claim if succeeds and not @prune { is_sound }
+
   aim = @aims.aim_of[player]
   var tied = List<Alternative<G.Move>>(), winner = 0, wanted = @bounds.of_aim(aim)
   for index, move in moves {
@@ -264,6 +294,11 @@ fn Search.choose<G: Game>(
       every each in tied { each.scores.size == @bounds.player_count }
     }
 
+    invariant wanted.high == @bounds.of_aim(aim).high
+    invariant if not @prune {
+      wanted.low == @bounds.of_aim(aim).low and @bounds.hold_after(position, depth, moves, index)
+    }
+
     spec next = ending_after(@assumption, @ties, position, depth, index).scores()
     proof if is_sound {
       ties_after_one_more(@assumption, @ties, position, depth, index)
@@ -278,7 +313,11 @@ fn Search.choose<G: Game>(
     scores = match @probe(position.after(move), depth - 1, aim, wanted, edit scored) {
       :exact(found) => found
       :below => continue
-      :above => panic("no outcome is worth more than the limits allow")
+      :above => {
+        // No game can get here, even with wrong limits.
+        prove false
+        panic("no outcome is worth more than the limits allow")
+      }
     }
 
     worth = @aims.worth(aim, scores)
@@ -301,5 +340,6 @@ fn Search.choose<G: Game>(
     outcome_is_allowed(@bounds, @assumption, @ties, position, depth)
   }
 
+  proof if not @prune { holds_before(@bounds, @ties, position, depth) }
   Choice { tied, winner }
 }
