@@ -42,7 +42,15 @@ pub data Advice<Move: Owned> {
 }
 
 // The move to make now, or none if the game is over or the depth was 0.
-pub fn Advice.move<Move: Owned + Copy>(self) -> Move? { @line.first()?.move }
+pub fn Advice.move<Move: Owned + Copy>(self) -> Move? {
+  claim if result is some(move) {
+    @line.size > 0 and identical(move, @line[0].move)
+  } else {
+    @line.is_empty()
+  }
+
+  @line.first()?.move
+}
 
 pub type Problem =
   | no_such_player(Player)
@@ -78,8 +86,7 @@ pub fn advise<G: Game>(
 ) -> Advice<G.Move> fails Problem {
   spec is_valid = is_valid_request(game, assumption, ties)
 
-  // A good request is never refused, and gets what the unpruned search in src/definition.stet
-  // gives.
+  // A valid request is never refused, and gets the answer that src/definition.stet defines.
   claim if is_valid and keeps_its_word(game, depth) {
     succeeds
       and identical(result.line, line_to_ending(assumption, ties, game, depth))
@@ -97,6 +104,8 @@ pub fn advise<G: Game>(
     game.limits().allow(result.scores, game.scores().size)
       and every step in result.line { 0 <= step.player < game.scores().size }
   }
+
+  claim terminates
 
   proof if keeps_its_word(game, depth) {
     kept_limits_can_be_met(game, depth, game.limits(), game.scores().size)
