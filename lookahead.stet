@@ -113,9 +113,7 @@ pub fn advise<G: Game>(
 
   search = Search(game, assumption, ties, prune)
   proof bounds_hold(search.bounds, game.limits(), game, depth)
-  advice = search.advice(game, depth)
-  proof same_scores_are_allowed(search.bounds, game.limits(), advice.scores)
-  advice
+  search.advice(game, depth)
 }
 
 // Plays out the expected line, with a search at each step. Each of those is a move shallower than

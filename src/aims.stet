@@ -83,14 +83,9 @@ fn team_stances(teams: [List<Player>], player_count: Size) -> List<Stance> fails
 
   var stances = List.filled(player_count, Stance.selfish)
   for number, members in teams {
-    invariant stances.size == player_count, are_in_teams(stances, teams[..number], [])
-    invariant teams_fit(teams[..number], player_count)
-
     for at, player in members {
       invariant stances.size == player_count, are_in_teams(stances, teams[..number], members[..at])
-      invariant every seen in members[..at] { 0 <= seen < player_count }
 
-      prove teams[number].has(player)
       check_player(player, player_count)
       prove if stances[player] is :team(other) and other != number {
         0 <= other < number and teams[other].has(player)

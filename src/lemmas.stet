@@ -79,17 +79,7 @@ proof fn restating_loses_nothing(bounds: Bounds, aims: Aims, first: Aim, second:
   claim bounds.of_both(first, second).low <= bounds.of_aim(first).high + bounds.of_aim(second).low
   claim bounds.of_both(first, second).high >= bounds.of_aim(first).low + bounds.of_aim(second).high
 
-  if first.side != second.side {
-    sides_fit(aims.side_of, first.side, second.side)
-    groups_fit(bounds, first.side_size, second.side_size)
-    aim_has_a_range(bounds, aims, first)
-  }
-}
-
-proof fn sides_fit(side_of: [Player], first: Player, second: Player) {
-  require first != second
-
-  claim side_of.count_of(first) + side_of.count_of(second) <= side_of.size
+  if first.side != second.side { groups_fit(bounds, first.side_size, second.side_size) }
 }
 
 proof fn groups_fit(bounds: Bounds, first: Size, second: Size) {
@@ -99,12 +89,6 @@ proof fn groups_fit(bounds: Bounds, first: Size, second: Size) {
     (bounds.of_group(first), bounds.of_group(second), bounds.of_group(first + second))
 
   claim one.low <= one.high, both.low <= one.high + other.low, both.high >= one.low + other.high
-
-  rest = bounds.player_count - first - second
-  prove bounds.each.low <= bounds.each.high
-  prove bounds.each.low * first <= bounds.each.high * first
-  prove bounds.each.low * second <= bounds.each.high * second
-  prove bounds.each.low * rest <= bounds.each.high * rest
 }
 
 proof fn teams_are_shared(stances: [Stance], teams: [List<Player>], one: Player, other: Player) {
@@ -121,29 +105,6 @@ proof fn value_is_worth(aims: Aims, assumption: Assumption, player: Player, scor
   require aims.express(assumption), 0 <= player < aims.aim_of.size, scores.size == aims.side_of.size
 
   claim aims.value(aims.aim_of[player], scores) == assumption.worth(player, scores)
-
-  subject = assumption.victim_of(player) else player
-  sums_agree(aims.side_of, aims.aim_of[player].side, assumption, subject, scores, scores.size)
-}
-
-proof fn sums_agree(
-  side_of: [Player],
-  side: Player,
-  assumption: Assumption,
-  player: Player,
-  scores: [Int],
-  count: Int,
-) {
-  require scores.size == side_of.size
-  require every other, its_side in side_of {
-    (its_side == side) == assumption.are_allies(player, other)
-  }
-
-  claim side_sum(side_of, side, scores, count) == assumption.team_sum(player, scores, count)
-
-  if count > 0 {
-    sums_agree(side_of, side, assumption, player, scores, count - 1)
-  }
 }
 
 proof fn holds_after<G: Game>(bounds: Bounds, ties: Ties, position: G, depth: Int, index: Int) {
@@ -157,13 +118,6 @@ proof fn holds_before<G: Game>(bounds: Bounds, ties: Ties, position: G, depth: I
   require bounds.hold_after(position, depth, ties.in_order(position), position.moves().size)
 
   claim bounds.hold_for(position, depth)
-
-  count = position.moves().size
-  prove every index, move in position.moves() {
-    bounds.hold_for(position.after(move), depth - 1)
-  } by {
-    prove identical(move, ties.in_order(position)[reordered(:first_listed, ties, index, count)])
-  }
 }
 
 proof fn outcome_is_allowed<G: Game>(
@@ -180,7 +134,6 @@ proof fn outcome_is_allowed<G: Game>(
 
   if not stops_at(position, depth) {
     best = best_index(assumption, ties, position, depth, position.moves().size)
-    holds_after(bounds, ties, position, depth, best)
     outcome_is_allowed(
       bounds,
       assumption,
@@ -206,7 +159,6 @@ proof fn leader_is_allowed<G: Game>(
 
   claim bounds.allows(ending_after(assumption, ties, position, depth, best).scores())
 
-  holds_after(bounds, ties, position, depth, best)
   outcome_is_allowed(
     bounds,
     assumption,
@@ -329,7 +281,6 @@ proof fn ties_in_the_games_order<G: Game>(
   )
 
   if ties is :last_listed {
-    prove identical(weighed, listed.reversed())
     reversed_options(assumption, position.turn(), scores, listed)
   }
 }
@@ -375,8 +326,6 @@ proof fn report_has<Move: Owned + Copy>(
     any each in found[0].alternatives { identical(each, all[index]) }
 
   prove range_list(0, expected.size)[other] == other
-  prove any each in tied { identical(each, all[index]) }
-  prove affects_anyone(player, expected, all[index].scores)
 }
 
 proof fn forced_move_affects_nobody<G: Game>(
@@ -456,7 +405,6 @@ proof fn ceiling_stands<G: Game>(
 
   if count > seen {
     ceiling_stands(bounds, aims, assumption, ties, position, depth, seen, count - 1)
-    holds_after(bounds, ties, position, depth, count - 1)
     outcome_is_allowed(
       bounds,
       assumption,
@@ -467,7 +415,6 @@ proof fn ceiling_stands<G: Game>(
     last = ending_after(assumption, ties, position, depth, count - 1).scores()
     value_is_limited(bounds, aims, aim, last)
     value_is_worth(aims, assumption, position.turn(), last)
-    value_is_worth(aims, assumption, position.turn(), leader)
     tie_stands(aims, ties, position.turn(), last, leader)
   }
 }
@@ -478,25 +425,13 @@ proof fn bounds_hold<G: Game>(bounds: Bounds, limits: Limits, position: G, depth
 
   claim bounds.hold_for(position, depth) == keeps_to(position, depth, limits, bounds.player_count)
 
-  if stops_at(position, depth) {
-    same_scores_are_allowed(bounds, limits, position.scores())
-  } else {
+  if not stops_at(position, depth) {
     prove every move in position.moves() {
       bounds.hold_for(position.after(move), depth - 1)
         == keeps_to(position.after(move), depth - 1, limits, bounds.player_count)
     } by {
       bounds_hold(bounds, limits, position.after(move), depth - 1)
     }
-  }
-}
-
-proof fn same_scores_are_allowed(bounds: Bounds, limits: Limits, scores: [Int]) {
-  require bounds.express(limits)
-
-  claim bounds.allows(scores) == limits.allow(scores, bounds.player_count)
-
-  if every score in scores { limits.lowest <= score <= limits.highest } {
-    sum_is_limited(scores, limits.lowest, limits.highest)
   }
 }
 
@@ -511,17 +446,9 @@ proof fn kept_limits_can_be_met<G: Game>(
 
   claim limits.can_be_met(player_count)
 
-  if stops_at(position, depth) {
-    sum_is_limited(position.scores(), limits.lowest, limits.highest)
-  } else {
+  if not stops_at(position, depth) {
     kept_limits_can_be_met(position.after(position.moves()[0]), depth - 1, limits, player_count)
   }
-}
-
-proof fn sum_is_limited(scores: [Int], low: Int, high: Int) {
-  require every score in scores { low <= score <= high }
-
-  claim low * scores.size <= scores.sum() <= high * scores.size
 }
 
 // A player who's in no team counts just one score.
@@ -560,7 +487,6 @@ proof fn gang_is_worst<G: Game>(
   claim ganged_up.size == bounds.player_count, selfish.size == bounds.player_count
   claim ganged_up[victim] <= selfish[victim]
 
-  outcome_is_allowed(bounds, gang, gang_ties, position, depth)
   outcome_is_allowed(bounds, free, free_ties, position, depth)
   if stops_at(position, depth) { return }
 
@@ -577,11 +503,9 @@ proof fn gang_is_worst<G: Game>(
   gang_is_worst(bounds, gang_ties, free_ties, victim, next, depth - 1)
   if position.turn() == victim {
     best_is_highest(free, free_ties, position, depth, in_free, count)
-    lone_player(free, victim, selfish, selfish.size)
     lone_player(free, victim, ending(free, free_ties, next, depth - 1).scores(), selfish.size)
   } else {
     best_is_highest(gang, gang_ties, position, depth, in_gang, count)
-    lone_player(gang, victim, ganged_up, ganged_up.size)
     lone_player(gang, victim, ending(gang, gang_ties, next, depth - 1).scores(), selfish.size)
   }
 }

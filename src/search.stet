@@ -64,7 +64,6 @@ fn Search.prefers(self, player: Player, later: [Int], earlier: [Int]) -> Bool {
   aim = @aims.aim_of[player]
   gain = @aims.worth(aim, later) - @aims.worth(aim, earlier)
   proof value_is_worth(@aims, @assumption, player, later)
-  proof value_is_worth(@aims, @assumption, player, earlier)
   gain > 0 or (gain == 0 and @ties.prefers(player, later, earlier))
 }
 
@@ -113,8 +112,6 @@ fn Search.probe<G: Game>(
   // What's too good for this player leaves too little for the asker, and the other way round.
   restated = @bounds.of_both(asker, aim).plus(window.negated())
   proof restating_loses_nothing(@bounds, @aims, asker, aim)
-  prove if window.low <= @bounds.of_aim(asker).low { restated.high >= @bounds.of_aim(aim).high }
-  prove if window.high >= @bounds.of_aim(asker).high { restated.low <= @bounds.of_aim(aim).low }
   match @best_outcome(position, player, moves, depth, restated, edit scored) {
     :exact(scores) => :exact(scores)
     :below => :above
