@@ -13,6 +13,7 @@
 4. My score when everyone gangs up on me is never above my score when everyone is selfish, for the same evaluation and depth.
 5. I'm told of every place on the line where an indifferent player decides someone else's score, and of no other.
 6. If the search meets a score that breaks my limits, or a player who doesn't exist, I get a failure and not advice.
+7. If my game keeps to its limits and my request makes sense, I'm never refused.
 
 ## Other rules
 - Games of one or two players are accepted too. The number of players is the number of scores at the starting position.

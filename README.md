@@ -97,15 +97,32 @@ The search recurses once for each move, and a line that overflows the stack is a
 That's with the 64 MiB stack of a native Stet program. Code that's called from another language, or runs in a browser, has far less.
 
 ## What's proved
-The first three hold for any game that keeps to its limits, and whose turns and scores match its number of players, in the calls that return. They're in src/laws.stet, and src/definition.stet has the unpruned search that they're measured against.
-- Pruning never changes the move, the line or the scores.
-- Each player on the line makes a move that's best for their aim, and a tie goes by the declared rule.
+The claims are on `advise` and in src/laws.stet. They're measured against the plain search in src/definition.stet, which is written in terms of your own assumption and tie rule.
+
+A game *keeps its word* if every turn within the depth is a real player's, and every position where the search could stop has one score for each player, within the limits. A request is *valid* if it names only real players, puts nobody in two teams, and under `:mixed` has one stance for each player.
+
+For any game that keeps its word:
+- A valid request is never refused.
+- Pruning never changes the move, the line, the scores or the kingmakers.
+- Each player on the line makes a move that's best for what you said they want, and a tie goes by the rule that you declared.
+- The kingmakers are exactly the steps on the line where an indifferent player decides someone else's score, with the right players and alternatives.
 - A player's score when the others gang up is never above their score when everyone is selfish, for the same game and depth, whatever tie rule each search has.
-- The recursive search ends, if your game's functions do.
 
-These are only tested, by examples and by comparing random games with a separate plain search (tests/model.tests):
-- Finding the kingmakers, and that pruning doesn't change them.
-- Setting up the search from `advise`'s arguments, which includes turning the assumption into each player's aim.
-- The three laws under `:ranked_by`, since the proofs can't see your function.
+For any game at all:
+- A request that isn't valid is refused.
+- With `prune: false`, a game that doesn't keep its word is refused.
+- Advice never has a turn that's nobody's in its `line`, or final `scores` outside the limits.
+- `advise` ends, if your functions do.
 
-Which mistakes are refused, and that anything is pruned at all, are tested by examples.
+### Where the proofs stop
+- They don't rule out a panic, whether from your functions, a full stack or a lack of memory. Indexes and sums that aren't proved are checked at run time.
+- They take it that your game's functions return, and give the same answer whenever they're asked.
+- They're made for a stand-in game and `:ranked_by` function, and for the games in demo/ and bench/. Stet doesn't vouch for them on your own types and functions, unless you claim them in your own code and prove that.
+
+### What's only tested
+- A pruned search refuses every bad turn or score that it meets off the line. That's checked at run time, and tests/mistakes.tests plants such mistakes in random games.
+- Which `Problem` a mistake gets, and its words.
+- How much is pruned, and `positions_scored`. The ranges that pruning goes by are compared with the true ones in a small world (lookahead.tests). The work is compared with textbook alpha-beta's, and with recorded counts for each kind of assumption and tie rule (tests/work.tests).
+- How long a line can be (test/long_lines.sh).
+
+Random games are also compared with a second plain search (tests/model.tests), under every kind of assumption and tie rule.

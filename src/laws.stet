@@ -57,8 +57,8 @@ pub spec fn keeps_its_word<G: Game>(game: G, depth: Int) -> Bool {
   keeps_to(game, depth, game.limits(), game.scores().size)
 }
 
-// This law and the last one compare calls that give advice. `advise` itself claims that a valid
-// request is never refused.
+// This law and `a_gang_never_helps` compare calls that give advice. `advise` itself claims that a
+// valid request is never refused.
 pub proof fn pruning_changes_nothing<G: Game>(
   game: G,
   depth: Size,
