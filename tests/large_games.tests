@@ -20,6 +20,12 @@ test "a line can be a thousand moves long" {
   expect advice.line.size == 1000 and advice.scores == [1000, 1000, 1000]
 }
 
+test "a long line isn't searched all over again at each of its moves" {
+  // This game can end in 1,001 ways.
+  advice = advise(Relay { players: 3, steps: 0, length: 1000 }, 1000, :selfish, :first_listed)
+  expect advice.positions_scored <= 2 * 1001
+}
+
 test "a game can have a thousand players" {
   game = Relay { players: 1000, steps: 0, length: 20 }
   expect advise(game, 20, :selfish, :first_listed).scores == List.filled(1000, 20)
