@@ -2,18 +2,25 @@
 import lookahead { advise }
 import random
 import ./model { forecast, forecast_of }
-import ./trials { Trial, games_per_seed, random_ties, random_trial }
+import ./trials { Trial, games_per_seed, random_long_trial, random_ties, random_trial }
+
+fn expect_the_models_advice(trial: Trial) {
+  Trial { tree, depth, assumption, ties, .. } = trial
+  expected = forecast(tree, depth, assumption, ties)
+  pruned = advise(tree, depth, assumption, ties)
+  unpruned = advise(tree, depth, assumption, ties, prune: false)
+  expect forecast_of(pruned) == expected and forecast_of(unpruned) == expected
+  expect pruned.positions_scored <= unpruned.positions_scored
+}
 
 test "the line, the scores and the kingmakers are the model's, pruned or not" (seed: u64) {
   var rng = random.new(seed)
-  for _ in 0..games_per_seed {
-    Trial { tree, depth, assumption, ties, .. } = random_trial(edit rng)
-    expected = forecast(tree, depth, assumption, ties)
-    pruned = advise(tree, depth, assumption, ties)
-    unpruned = advise(tree, depth, assumption, ties, prune: false)
-    expect forecast_of(pruned) == expected and forecast_of(unpruned) == expected
-    expect pruned.positions_scored <= unpruned.positions_scored
-  }
+  for _ in 0..games_per_seed { expect_the_models_advice(random_trial(edit rng)) }
+}
+
+test "they're the model's on a long line too" (seed: u64) {
+  var rng = random.new(seed)
+  expect_the_models_advice(random_long_trial(edit rng))
 }
 
 test "nobody does better against a gang than among selfish players" (seed: u64) {

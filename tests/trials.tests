@@ -1,6 +1,7 @@
 // Makes up random games and valid requests. Scores have few values, so ties are common.
 import lookahead { Assumption, Limits, Player, Stance, Ties }
 import random { Rng }
+import ./model { forecast }
 import ./trees { Tree, limited }
 
 pub const games_per_seed = 20
@@ -99,4 +100,24 @@ pub fn random_trial(edit rng: Rng) -> Trial {
     assumption: random_assumption(edit rng, players),
     ties: random_ties(edit rng, players),
   }
+}
+
+// A narrow game whose expected line is long. It's grown backward from its end, and a new start is
+// kept only if play from there would lead on to the old one.
+pub fn random_long_trial(edit rng: Rng) -> Trial {
+  players = 1 + rng.below(5)
+  limits = random_limits(edit rng, players)
+  (assumption, ties) = (random_assumption(edit rng, players), random_ties(edit rng, players))
+  depth = 40
+  var tree = random_tree(edit rng, players, limits, 2)
+  for _ in 0..30 {
+    var start = random_tree(edit rng, players, limits, 1 + rng.below(2))
+    start.branches.truncate(rng.below(3))
+    onward = rng.below(start.branches.size + 1)
+    start.branches.insert(onward, tree)
+    if forecast(start, depth, assumption, ties).line[0].move == onward { tree = start }
+  }
+
+  declared = with_some_left_out(edit rng, limits)
+  Trial { tree: limited(tree, declared), players, depth, assumption, ties }
 }

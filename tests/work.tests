@@ -2,9 +2,27 @@
 import lookahead { Assumption, Limits, Player, Ties, advise }
 import random
 import ./trees { Tree, limited }
-import ./trials { games_per_seed, random_tree }
+import ./trials { Trial, games_per_seed, random_long_trial, random_tree, random_trial }
 
 const six_points = Limits { lowest: 0, highest: 6, lowest_total: 6, highest_total: 6 }
+
+// How many positions the search could stop at. A plain search scores each of them once.
+fn count_endings(tree: Tree, depth: Int) -> Int {
+  if depth == 0 or tree.branches.is_empty() { return 1 }
+  tree.branches.sum(branch => count_endings(branch, depth - 1))
+}
+
+// One pass finds the line, and a second is allowed for the ties along it.
+test "no game takes more than twice the work of a plain search" (seed: u64) {
+  var rng = random.new(seed)
+  for trial in [random_trial(edit rng), random_long_trial(edit rng)] {
+    Trial { tree, depth, assumption, ties, .. } = trial
+    for prune in [true, false] {
+      advice = advise(tree, depth, assumption, ties, prune)
+      expect advice.positions_scored <= 2 * count_endings(tree, depth)
+    }
+  }
+}
 
 // The textbook search, in which player 0 raises their own score and everyone else lowers it.
 fn alpha_beta(tree: Tree, alpha: Int, beta: Int, edit scored: Int) -> Int {
