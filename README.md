@@ -83,14 +83,16 @@ If the rule leaves a tie, the first of those moves is played.
 
 A gang is pruned as in alpha-beta, with no limits needed, and so are two teams that share a fixed total. Selfish players can be pruned much less, and only with limits. List likely moves first (or last, under `:last_listed`) to prune more. The other three tie rules prune less, since they have to see each tie.
 
-In the benchmark, which has four players, eight moves a turn and a depth of 8, an unpruned search scores 19 million positions in about 1.5 seconds. Pruned, it's 16 million for selfish players, 545,000 for two teams and 15,000 for a gang.
+The search finds the line once, and then goes back over the moves beside it to look for kingmakers. So however long the line is, it scores at most twice as many positions as a plain search would.
+
+In the benchmark, which has four players, eight moves a turn and a depth of 8, an unpruned search scores 19 million positions in about 1.5 seconds. Pruned, it's 15 million for selfish players, 471,000 for two teams and 13,000 for a gang.
 
 ## Long lines
-The search recurses once for each move, and a line that overflows the stack is a panic. Each move takes about 800 bytes, plus at least one copy of the position. An array counts in full, and a List hardly at all, so keep a large board in a List.
+The search recurses once for each move, and a line that overflows the stack is a panic. Each move takes about 900 bytes, plus at least one copy of the position. An array counts in full, and a List hardly at all, so keep a large board in a List.
 
 | The position holds | Tested to | Overflows at about |
 |-|-:|-:|
-| A List of 361 Ints | 50,000 moves | 83,000 |
+| A List of 361 Ints | 50,000 moves | 73,000 |
 | An array of 361 Ints | 10,000 | 19,000 |
 | An array of 3,610 Ints | 1,000 | 2,200 |
 
@@ -122,7 +124,7 @@ For any game at all:
 ### What's only tested
 - A pruned search refuses every bad turn or score that it meets off the line. That's checked at run time, and tests/mistakes.tests plants such mistakes in random games.
 - Which `Problem` a mistake gets, and its words.
-- How much is pruned, and `positions_scored`. The ranges that pruning goes by are compared with the true ones in a small world (lookahead.tests). The work is compared with textbook alpha-beta's, and with recorded counts for each kind of assumption and tie rule (tests/work.tests).
-- How long a line can be (test/long_lines.sh).
+- How much is pruned, and `positions_scored`. The ranges that pruning goes by are compared with the true ones in a small world (lookahead.tests). The work is compared with a plain search's and textbook alpha-beta's, and with recorded counts for each kind of assumption and tie rule (tests/work.tests).
+- How long a line can be, and that a long one is quick (test/long_lines.sh).
 
 Random games are also compared with a second plain search (tests/model.tests), under every kind of assumption and tie rule.

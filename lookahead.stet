@@ -116,8 +116,8 @@ pub fn advise<G: Game>(
   search.advice(game, depth)
 }
 
-// Plays out the expected line, with a search at each step. Each of those is a move shallower than
-// the last, so they add little, and the search itself never has to build a line.
+// Plays out the expected line. The search at its first choice finds all the rest of it, so a later
+// step only has to look for ties among the moves that aren't played.
 fn Search.advice<G: Game>(self, game: G, depth: Size) -> Advice<G.Move> fails Problem {
   spec is_sound = @bounds.hold_for(game, depth)
 
@@ -135,7 +135,7 @@ fn Search.advice<G: Game>(self, game: G, depth: Size) -> Advice<G.Move> fails Pr
   }
 
   var position = copy game, line = List<Step<G.Move>>(), kingmakers = List<Kingmaker<G.Move>>()
-  var scored = 0
+  var foreseen: Outcome? = none, scored = 0
   for step in 0..depth {
     invariant if is_sound {
       @bounds.hold_for(position, depth - step)
@@ -156,13 +156,21 @@ fn Search.advice<G: Game>(self, game: G, depth: Size) -> Advice<G.Move> fails Pr
       )
     }
 
-    invariant if not @prune and @bounds.hold_for(position, depth - step) { is_sound }
+    invariant if is_sound and foreseen is some(outcome) {
+      outcome.is_of(@assumption, @ties, position, depth - step)
+    }
+
+    invariant if not @prune and (foreseen is not none or @bounds.hold_for(position, depth - step)) {
+      is_sound
+    }
+
     invariant every earlier in line { 0 <= earlier.player < @bounds.player_count }
 
     moves = @ties.ordered_moves(position)
     if moves.is_empty() { break }
     player = @mover(position)
-    (move, kingmaker) = @play(position, player, moves, depth - step, step, edit scored)
+    (move, kingmaker) =
+      @play(position, player, moves, depth - step, step, edit foreseen, edit scored)
     if kingmaker is some(found) { kingmakers.push(found) }
     position = position.after(move)
     line.push(Step { player, move })
@@ -173,6 +181,7 @@ fn Search.advice<G: Game>(self, game: G, depth: Size) -> Advice<G.Move> fails Pr
 }
 
 // Returns the move at one step of the line, and a report if that makes the player a kingmaker.
+// `foreseen` is where play leads, once a search has found that, and is moved on past this step.
 fn Search.play<G: Game>(
   self,
   position: G,
@@ -180,6 +189,7 @@ fn Search.play<G: Game>(
   moves: [G.Move],
   depth: Size,
   step: Size,
+  edit foreseen: Outcome?,
   edit scored: Int,
 ) -> (G.Move, Kingmaker<G.Move>?) fails Problem {
   require depth > 0
@@ -187,30 +197,44 @@ fn Search.play<G: Game>(
   proved require moves.size > 0, identical(moves, @ties.in_order(position))
 
   spec truth = ending(@assumption, @ties, position, depth).scores()
+  spec is_sound = @bounds.hold_for(position, depth)
+    and if old foreseen is some(outcome) { outcome.is_of(@assumption, @ties, position, depth) }
 
-  claim if @bounds.hold_for(position, depth) {
+  claim if is_sound {
     succeeds
       and identical(result.0, moves[best_index(@assumption, @ties, position, depth, moves.size)])
       and identical(
         if result.1 is some(found) { [found] } else { [] },
         kingmaker_at(@assumption, @ties, position, depth, step),
       )
+      and if foreseen is some(outcome) {
+        outcome.is_of(@assumption, @ties, position.after(result.0), depth - 1)
+      }
   }
 
   // What follows a forced move is left for the later steps to check.
-  claim if succeeds and not @prune and @bounds.hold_for(position.after(result.0), depth - 1) {
-    @bounds.hold_for(position, depth)
+  claim if succeeds and not @prune and old foreseen is none {
+    if foreseen is not none or @bounds.hold_for(position.after(result.0), depth - 1) {
+      @bounds.hold_for(position, depth)
+    }
   }
 
   // A forced move needs no search.
   if moves.size == 1 {
     proof forced_move_affects_nobody(@assumption, @ties, position, depth, step)
+    if edit foreseen is some(outcome) { _ = outcome.path.pop() }
     return (moves[0], none)
   }
 
-  choice = @choose(position, player, moves, depth, edit scored)
-  winner = choice.tied[choice.winner]
-  tied = if @ties is :last_listed { choice.tied.reversed() } else { choice.tied }
+  var choice = match foreseen.take() {
+    some(outcome) => @recall(position, player, moves, depth, outcome, edit scored)
+    none => @choose(position, player, moves, depth, edit scored)
+  }
+
+  if @ties is :last_listed { choice.tied.reverse() }
   proof ties_in_the_games_order(@assumption, @ties, position, depth, truth)
-  (winner.move, find_kingmaker(step, player, winner.scores, tied))
+  kingmaker = find_kingmaker(step, player, choice.outcome.scores, choice.tied)
+  move = moves[choice.outcome.path.pop() else panic("a choice has a move")]
+  foreseen = take choice.outcome
+  (move, kingmaker)
 }

@@ -19,7 +19,7 @@ Corridor<Board: Owned + Copy> is Game {
   }
 
   fn after(self, move: Int) -> Corridor<Board> {
-    Corridor { ..self, steps: @steps +% 1, has_left: @has_exits and move == 1 }
+    Corridor { ..copy self, steps: @steps +% 1, has_left: @has_exits and move == 1 }
   }
 
   fn turn(self) -> Player { Int(@steps) % 3 }

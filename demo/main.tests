@@ -11,18 +11,18 @@ test "the demo's advice changes with the assumption" {
       Line: Ann right, Bo left, Cy right, Ann right, Bo right, Cy right, Ann left
       Scores: Ann 15, Bo 6, Cy 13
       At move 2, Bo would as soon go right: Ann 11, Bo 6, Cy 17
-      Scored 127 positions, or 127 unpruned
+      Scored 96 positions, or 96 unpruned
 
     Bo and Cy gang up on Ann
       Line: Ann left, Bo left, Cy left, Ann right, Bo right, Cy right, Ann left
       Scores: Ann 12, Bo 5, Cy 17
-      Scored 99 positions, or 127 unpruned
+      Scored 68 positions, or 96 unpruned
 
     Ann and Cy are a team
       Line: Ann right, Bo left, Cy right, Ann right, Bo right, Cy left, Ann left
       Scores: Ann 23, Bo 6, Cy 5
       At move 6, Cy would as soon go right: Ann 15, Bo 6, Cy 13
-      Scored 95 positions, or 127 unpruned
+      Scored 68 positions, or 96 unpruned
 
     """
 }

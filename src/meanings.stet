@@ -81,10 +81,37 @@ spec fn Bounds.hold_for<G: Game>(self, position: G, depth: Int) -> Bool {
     and every move in position.moves() { @hold_for(position.after(move), depth - 1) }
 }
 
+// The index of each move on the way to the ending, from the last move back to the first.
+spec fn path_to_ending<G: Game>(
+  assumption: Assumption,
+  ties: Ties,
+  position: G,
+  depth: Int,
+) -> [Int] {
+  decreases depth
+
+  if stops_at(position, depth) { return [] }
+  best = best_index(assumption, ties, position, depth, position.moves().size)
+  path_to_ending(assumption, ties, position.after(ties.in_order(position)[best]), depth - 1)
+    + [best]
+}
+
+// Whether this is where play from a position leads.
+spec fn Outcome.is_of<G: Game>(
+  self,
+  assumption: Assumption,
+  ties: Ties,
+  position: G,
+  depth: Int,
+) -> Bool {
+  @scores == ending(assumption, ties, position, depth).scores()
+    and @path == path_to_ending(assumption, ties, position, depth)
+}
+
 // Whether a verdict tells the truth about an outcome.
 spec fn Verdict.is_true_of(self, scores: [Int], value: Int, window: Range) -> Bool {
   match self {
-    :exact(found) => found == scores
+    :exact(found) => found.scores == scores
     :below => value < window.low
     :above => value > window.high
   }
@@ -94,7 +121,7 @@ spec fn Verdict.is_true_of(self, scores: [Int], value: Int, window: Range) -> Bo
 // can be worth.
 spec fn Verdict.is_possible(self, bounds: Bounds, range: Range, window: Range) -> Bool {
   match self {
-    :exact(found) => bounds.allows(found)
+    :exact(found) => bounds.allows(found.scores)
     :below => range.low < window.low
     :above => range.high > window.high
   }

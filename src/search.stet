@@ -19,11 +19,16 @@ type Search {
   claim @aims.side_of.size == @bounds.player_count
   claim @aims.express(@assumption)
 
-// An outcome's scores, or just the side of the window that its worth is on.
-type Verdict = exact(List<Int>) | below | above
+// The scores that play from a position ends in, and the way there. The path has each move's index
+// in `ordered_moves`. It runs backward, so that the next move can be pushed or popped.
+type Outcome { scores: List<Int>, path: List<Int> = [] }
 
-// All the moves that are best for a player's aim, and which of them the tie rule picks.
-type Choice<Move: Owned> { tied: List<Alternative<Move>>, winner: Size }
+// An outcome, or just the side of the window that its worth is on.
+type Verdict = exact(Outcome) | below | above
+
+// All the moves that are best for a player's aim, and the outcome of the one that the tie rule
+// picks.
+type Choice<Move: Owned> { tied: List<Alternative<Move>>, outcome: Outcome }
 
 fn Search.new<G: Game>(game: G, assumption: Assumption, ties: Ties, prune: Bool) -> Search
     fails Problem {
@@ -81,7 +86,9 @@ fn Search.probe<G: Game>(
   spec truth = ending(@assumption, @ties, position, depth).scores()
 
   claim if @bounds.hold_for(position, depth) {
-    succeeds and result.is_true_of(truth, @aims.value(asker, truth), window)
+    succeeds
+      and result.is_true_of(truth, @aims.value(asker, truth), window)
+      and if result is :exact(found) { found.is_of(@assumption, @ties, position, depth) }
   }
 
   // These two hold even for a game that breaks its word.
@@ -93,9 +100,14 @@ fn Search.probe<G: Game>(
   claim terminates
   decreases (depth, 1)
 
-  if depth == 0 { return :exact(@score(position, edit scored)) }
+  if depth == 0 {
+    return :exact(Outcome { scores: @score(position, edit scored) })
+  }
+
   moves = @ties.ordered_moves(position)
-  if moves.is_empty() { return :exact(@score(position, edit scored)) }
+  if moves.is_empty() {
+    return :exact(Outcome { scores: @score(position, edit scored) })
+  }
 
   player = @mover(position)
   aim = @aims.aim_of[player]
@@ -113,7 +125,7 @@ fn Search.probe<G: Game>(
   restated = @bounds.of_both(asker, aim).plus(window.negated())
   proof restating_loses_nothing(@bounds, @aims, asker, aim)
   match @best_outcome(position, player, moves, depth, restated, edit scored) {
-    :exact(scores) => :exact(scores)
+    :exact(outcome) => :exact(outcome)
     :below => :above
     :above => :below
   }
@@ -137,7 +149,9 @@ fn Search.best_outcome<G: Game>(
   spec truth = ending(@assumption, @ties, position, depth).scores()
 
   claim if is_sound {
-    succeeds and result.is_true_of(truth, @aims.value(@aims.aim_of[player], truth), window)
+    succeeds
+      and result.is_true_of(truth, @aims.value(@aims.aim_of[player], truth), window)
+      and if result is :exact(found) { found.is_of(@assumption, @ties, position, depth) }
   }
 
   spec range = @bounds.of_aim(@aims.aim_of[player])
@@ -151,7 +165,7 @@ fn Search.best_outcome<G: Game>(
   aim = @aims.aim_of[player]
   ceiling = @bounds.of_aim(aim).high
   proof aim_has_a_range(@bounds, @aims, aim)
-  var best: List<Int>? = none, wanted = window
+  var best: Outcome? = none, best_at = 0, wanted = window
   for index, move in moves {
     spec leader = ending_after(
       @assumption,
@@ -166,8 +180,8 @@ fn Search.best_outcome<G: Game>(
     invariant if is_sound {
       if best is some(found) {
         index > 0
-          and found == leader
-          and @bounds.allows(found)
+          and found.scores == leader
+          and @bounds.allows(found.scores)
           and @aims.value(aim, leader) >= window.low
           and wanted.low <= @aims.value(aim, leader) + if @ties.can_overturn(aim) { 0 } else { 1 }
       } else {
@@ -175,8 +189,13 @@ fn Search.best_outcome<G: Game>(
       }
     }
 
+    invariant if is_sound and best is some(found) {
+      best_at == best_index(@assumption, @ties, position, depth, index)
+        and found.is_of(@assumption, @ties, position.after(moves[best_at]), depth - 1)
+    }
+
     invariant if best is some(found) {
-      @bounds.allows(found)
+      @bounds.allows(found.scores)
     } else {
       wanted.low == window.low and (index == 0 or range.low < window.low)
     }
@@ -216,13 +235,14 @@ fn Search.best_outcome<G: Game>(
     match @probe(position.after(move), depth - 1, aim, wanted, edit scored) {
       :below => {}
       :above => return :above
-      :exact(scores) => {
-        worth = @aims.worth(aim, scores)
-        proof value_is_limited(@bounds, @aims, aim, scores)
+      :exact(outcome) => {
+        worth = @aims.worth(aim, outcome.scores)
+        proof value_is_limited(@bounds, @aims, aim, outcome.scores)
         if worth > wanted.high { return :above }
         if worth < wanted.low { continue }
-        if best is some(rival) and not @prefers(player, scores, rival) { continue }
-        best = scores
+        if best is some(rival) and not @prefers(player, outcome.scores, rival.scores) { continue }
+        best = outcome
+        best_at = index
         if @prune {
           wanted.low = if @ties.can_overturn(aim) { worth } else { worth + 1 }
         }
@@ -231,11 +251,13 @@ fn Search.best_outcome<G: Game>(
   }
 
   proof if sees_all { holds_before(@bounds, @ties, position, depth) }
-  :exact(best else return :below)
+  var outcome = best else return :below
+  outcome.path.push(best_at)
+  :exact(outcome)
 }
 
-// Makes a choice on the expected line. No tie is pruned here, since it may make the player a
-// kingmaker.
+// Makes the first choice on the expected line. No tie is pruned here, since it may make the player
+// a kingmaker.
 fn Search.choose<G: Game>(
   self,
   position: G,
@@ -255,31 +277,27 @@ fn Search.choose<G: Game>(
   claim if is_sound {
     succeeds
       and identical(result.tied, as_good_as(@assumption, player, truth, all))
-      and result.winner < result.tied.size
-      and identical(
-        result.tied[result.winner].move,
-        moves[best_index(@assumption, @ties, position, depth, moves.size)],
-      )
-      and result.tied[result.winner].scores == truth
+      and result.outcome.is_of(@assumption, @ties, position, depth)
       and every each in result.tied { each.scores.size == truth.size }
   }
 
   claim if succeeds and not @prune { is_sound }
 
   aim = @aims.aim_of[player]
-  var tied = List<Alternative<G.Move>>(), winner = 0, wanted = @bounds.of_aim(aim)
+  var tied = List<Alternative<G.Move>>(), wanted = @bounds.of_aim(aim)
+  var winner: Outcome? = none, winner_at = 0
   for index, move in moves {
     spec best = best_index(@assumption, @ties, position, depth, index)
     spec leader = ending_after(@assumption, @ties, position, depth, best).scores()
 
     invariant if is_sound {
-      if index == 0 {
-        tied.is_empty() and winner == 0 and wanted.low == @bounds.of_aim(aim).low
-      } else {
-        0 <= winner < tied.size
-          and identical(tied[winner].move, moves[best])
-          and tied[winner].scores == leader
+      if winner is some(found) {
+        index > 0
+          and winner_at == best
+          and found.is_of(@assumption, @ties, position.after(moves[best]), depth - 1)
           and wanted.low <= @aims.value(aim, leader)
+      } else {
+        index == 0 and tied.is_empty() and wanted.low == @bounds.of_aim(aim).low
       }
     }
 
@@ -307,7 +325,12 @@ fn Search.choose<G: Game>(
       value_is_worth(@aims, @assumption, player, leader)
     }
 
-    scores = match @probe(position.after(move), depth - 1, aim, wanted, edit scored) {
+    spec wins = index == 0 or beats(@assumption, @ties, player, next, leader)
+    prove if is_sound {
+      best_index(@assumption, @ties, position, depth, index + 1) == if wins { index } else { best }
+    }
+
+    outcome = match @probe(position.after(move), depth - 1, aim, wanted, edit scored) {
       :exact(found) => found
       :below => continue
       :above => {
@@ -317,20 +340,37 @@ fn Search.choose<G: Game>(
       }
     }
 
-    worth = @aims.worth(aim, scores)
-    if tied.get(winner) is some(rival) {
+    worth = @aims.worth(aim, outcome.scores)
+    if winner is some(rival) {
       to_beat = @aims.worth(aim, rival.scores)
       if worth < to_beat { continue }
-      if worth > to_beat {
-        tied.clear()
-        winner = 0
-      } else if @ties.prefers(player, scores, rival.scores) {
-        winner = tied.size
-      }
+      if worth > to_beat { tied.clear() }
     }
 
-    tied.push(Alternative { move, scores })
+    prove if is_sound {
+      outcome.scores == next and (winner?.scores else next) == leader
+    }
+
+    spec gain = @assumption.worth(player, next) - @assumption.worth(player, leader)
+    spec earlier = as_good_as(@assumption, player, leader, all[..index])
+    prove if is_sound {
+      gain >= 0 and identical(tied, if gain > 0 { [] } else { earlier })
+    }
+
+    prove if is_sound {
+      identical(Alternative { move, scores: outcome.scores }, all[index])
+    }
+
+    tied.push(Alternative { move, scores: outcome.scores })
+    prove if is_sound {
+      identical(tied, if gain > 0 { [all[index]] } else { earlier + [all[index]] })
+    }
+
     if @prune { wanted.low = worth }
+    if winner is some(rival) and not @prefers(player, outcome.scores, rival.scores) { continue }
+    prove if is_sound { wins }
+    winner = outcome
+    winner_at = index
   }
 
   proof if is_sound {
@@ -338,5 +378,71 @@ fn Search.choose<G: Game>(
   }
 
   proof if not @prune { holds_before(@bounds, @ties, position, depth) }
-  Choice { tied, winner }
+  var outcome = winner else panic("no outcome is worth less than the limits allow")
+  outcome.path.push(winner_at)
+  Choice { tied, outcome }
+}
+
+// Makes a later choice on the line, whose outcome is known already. The other moves are searched to
+// see which of them tie, but the one that's played isn't searched again.
+fn Search.recall<G: Game>(
+  self,
+  position: G,
+  player: Player,
+  moves: [G.Move],
+  depth: Size,
+  take outcome: Outcome,
+  edit scored: Int,
+) -> Choice<G.Move> fails Problem {
+  require depth > 0
+  proved require player == position.turn(), 0 <= player < @bounds.player_count
+  proved require moves.size > 0, identical(moves, @ties.in_order(position))
+
+  spec is_sound =
+    @bounds.hold_for(position, depth) and (old outcome).is_of(@assumption, @ties, position, depth)
+  spec truth = ending(@assumption, @ties, position, depth).scores()
+  spec all = options(@assumption, @ties, position, depth, moves)
+
+  claim if is_sound {
+    succeeds
+      and identical(result.tied, as_good_as(@assumption, player, truth, all))
+      and result.outcome.is_of(@assumption, @ties, position, depth)
+      and every each in result.tied { each.scores.size == truth.size }
+  }
+
+  aim = @aims.aim_of[player]
+  worth = @aims.worth(aim, outcome.scores)
+  wanted = if @prune { Range { low: worth, high: worth } } else { @bounds.of_aim(aim) }
+  var tied = List<Alternative<G.Move>>()
+  for index, move in moves {
+    invariant if is_sound {
+      identical(tied, as_good_as(@assumption, player, truth, all[..index]))
+    }
+
+    invariant if is_sound {
+      every each in tied { each.scores.size == truth.size }
+    }
+
+    spec next = ending_after(@assumption, @ties, position, depth, index).scores()
+    proof if is_sound {
+      holds_after(@bounds, @ties, position, depth, index)
+      outcome_is_allowed(@bounds, @assumption, @ties, position.after(move), depth - 1)
+      value_is_limited(@bounds, @aims, aim, next)
+      value_is_worth(@aims, @assumption, player, next)
+      outcome_is_allowed(@bounds, @assumption, @ties, position, depth)
+      value_is_worth(@aims, @assumption, player, truth)
+    }
+
+    if outcome.path.last() == index {
+      tied.push(Alternative { move, scores: outcome.scores })
+      continue
+    }
+
+    :exact(other) = @probe(position.after(move), depth - 1, aim, wanted, edit scored) else continue
+    if @aims.worth(aim, other.scores) == worth {
+      tied.push(Alternative { move, scores: other.scores })
+    }
+  }
+
+  Choice { tied, outcome }
 }

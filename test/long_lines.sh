@@ -3,5 +3,5 @@
 set -e
 stet build bench/long_lines.stet -o tmp/long_lines
 
-# It needs about a second. If the time grew with the square of a line's length, it would be minutes.
+# It needs under a second. If the time grew with the square of a line's length, it would be minutes.
 timeout 60 tmp/long_lines

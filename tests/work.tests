@@ -79,9 +79,9 @@ fn work(assumption: Assumption) -> List<Int> {
 
 // These were measured. If a change lowers one, record that. If it raises one, pruning was lost.
 test work {
-  :selfish                 => [3117, 3152, 2981, 3524, 3449]
-  :ganged_up(0)            => [849, 789, 849, 3491, 3401]
-  :teams([[0, 2], [1, 3]]) => [1345, 1048, 1950, 2054, 1935]
-  :teams([[0, 2]])         => [2018, 1686, 2679, 2601, 2548]
-  :mixed([:selfish, :hostile_to(2), :hostile_to(3), :hostile_to(1)]) => [1368, 1196, 4874, 3119, 4521]
+  :selfish                 => [2568, 2816, 2568, 2918, 2845]
+  :ganged_up(0)            => [668, 604, 668, 2782, 2816]
+  :teams([[0, 2], [1, 3]]) => [1057, 844, 1548, 1541, 1548]
+  :teams([[0, 2]])         => [1670, 1465, 2262, 2142, 2215]
+  :mixed([:selfish, :hostile_to(2), :hostile_to(3), :hostile_to(1)]) => [1118, 1017, 3963, 2540, 4008]
 }
