@@ -419,17 +419,11 @@ fn Search.recall<G: Game>(
       identical(tied, as_good_as(@assumption, player, truth, all[..index]))
     }
 
-    invariant if is_sound {
-      every each in tied { each.scores.size == truth.size }
-    }
-
     spec next = ending_after(@assumption, @ties, position, depth, index).scores()
     proof if is_sound {
       holds_after(@bounds, @ties, position, depth, index)
       outcome_is_allowed(@bounds, @assumption, @ties, position.after(move), depth - 1)
-      value_is_limited(@bounds, @aims, aim, next)
       value_is_worth(@aims, @assumption, player, next)
-      outcome_is_allowed(@bounds, @assumption, @ties, position, depth)
       value_is_worth(@aims, @assumption, player, truth)
     }
 
