@@ -127,4 +127,4 @@ For any game at all:
 - How much is pruned, and `positions_scored`. The ranges that pruning goes by are compared with the true ones in a small world (lookahead.tests). The work is compared with a plain search's and textbook alpha-beta's, and with recorded counts for each kind of assumption and tie rule (tests/work.tests).
 - How long a line can be, and that a long one is quick (test/long_lines.sh).
 
-Random games are also compared with a second plain search (tests/model.tests), under every kind of assumption and tie rule.
+Random games are also compared with a second plain search (tests/model.tests), under every kind of assumption and tie rule. Some have long lines, or the largest and smallest Ints as scores.

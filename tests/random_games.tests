@@ -1,7 +1,8 @@
 // Compares the package with the model on random trees.
 import lookahead { advise }
-import random
+import random { Rng }
 import ./model { forecast, forecast_of }
+import ./trees { Tree }
 import ./trials { Trial, games_per_seed, random_long_trial, random_ties, random_trial }
 
 fn expect_the_models_advice(trial: Trial) {
@@ -21,6 +22,23 @@ test "the line, the scores and the kingmakers are the model's, pruned or not" (s
 test "they're the model's on a long line too" (seed: u64) {
   var rng = random.new(seed)
   expect_the_models_advice(random_long_trial(edit rng))
+}
+
+// The same game with no limits, and with scores at the ends of an Int's range and around 0.
+fn with_extreme_scores(edit rng: Rng, tree: Tree) -> Tree {
+  values = [Int.min_value(), Int.min_value() + 1, -1, 0, 1, Int.max_value() - 1, Int.max_value()]
+  Tree {
+    player: tree.player,
+    estimate: tree.estimate.map(_ => values[rng.below(values.size)]),
+    branches: tree.branches.map(branch => with_extreme_scores(edit rng, branch)),
+  }
+}
+
+// The proofs say nothing of a call that panics, as one would if a sum or a window overflowed.
+test "they're the model's with the largest and smallest scores too" (seed: u64) {
+  var rng = random.new(seed)
+  trial = random_trial(edit rng)
+  expect_the_models_advice(Trial { ..trial, tree: with_extreme_scores(edit rng, trial.tree) })
 }
 
 test "nobody does better against a gang than among selfish players" (seed: u64) {
