@@ -74,6 +74,8 @@ If the rule leaves a tie, the first of those moves is played.
 | `kingmakers` | Each has its `step` in the line, the indifferent `player`, the `affected` players, and the `alternatives`, with the scores that they'd end in. |
 | `positions_scored` | How much work the search did. |
 
+Kingmakers are only looked for on the line. A tie in a branch that isn't played can sway the advice too, so an empty list doesn't mean that the tie rule made no difference. To see whether it does, try another rule.
+
 `advise` fails with a `Problem` if it meets a player who doesn't exist, a player in two teams, the wrong number of stances or scores, scores outside the limits, or limits that nothing could meet.
 
 ## Limits and pruning
