@@ -2,7 +2,7 @@
 
 pub module
 
-part src/aims, src/limits, src/ties, src/search, src/kingmakers
+part src/aims, src/limits, src/ties, src/work, src/search, src/kingmakers, src/deepening
 part src/definition, src/laws, src/meanings, src/lemmas
 
 // Players are numbered from 0, in the order of their scores.
@@ -59,6 +59,7 @@ pub type Problem =
   | wrong_score_count(List<Int>)
   | outside_limits(List<Int>)
   | impossible_limits
+  | budget_too_small(Budget)
 
 Problem is Shown {
   fn text(self) -> Text {
@@ -69,6 +70,7 @@ Problem is Shown {
       :wrong_score_count(scores) => "the scores {scores} aren't one for each player"
       :outside_limits(scores) => "the scores {scores} are outside the game's limits"
       :impossible_limits => "no scores could be within the game's limits"
+      :budget_too_small(budget) => "a budget of {budget} is too small to look one move ahead"
     }
   }
 }
@@ -113,12 +115,14 @@ pub fn advise<G: Game>(
 
   search = Search(game, assumption, ties, prune)
   proof bounds_hold(search.bounds, game.limits(), game, depth)
-  search.advice(game, depth)
+  var work = Work {}
+  search.advice(game, depth, edit work)
 }
 
 // Plays out the expected line. The search at its first choice finds all the rest of it, so a later
 // step only has to look for ties among the moves that aren't played.
-fn Search.advice<G: Game>(self, game: G, depth: Size) -> Advice<G.Move> fails Problem {
+fn Search.advice<G: Game>(self, game: G, depth: Size, edit work: Work) -> Advice<G.Move>
+    fails Problem {
   spec is_sound = @bounds.hold_for(game, depth)
 
   claim if is_sound {
@@ -135,7 +139,7 @@ fn Search.advice<G: Game>(self, game: G, depth: Size) -> Advice<G.Move> fails Pr
   }
 
   var position = copy game, line = List<Step<G.Move>>(), kingmakers = List<Kingmaker<G.Move>>()
-  var foreseen: Outcome? = none, scored = 0
+  var foreseen: Outcome? = none
   for step in 0..depth {
     invariant if is_sound {
       @bounds.hold_for(position, depth - step)
@@ -169,15 +173,14 @@ fn Search.advice<G: Game>(self, game: G, depth: Size) -> Advice<G.Move> fails Pr
     moves = @ties.ordered_moves(position)
     if moves.is_empty() { break }
     player = @mover(position)
-    (move, kingmaker) =
-      @play(position, player, moves, depth - step, step, edit foreseen, edit scored)
+    (move, kingmaker) = @play(position, player, moves, depth - step, step, edit foreseen, edit work)
     if kingmaker is some(found) { kingmakers.push(found) }
-    position = position.after(move)
+    position = work.try_move(position, move)
     line.push(Step { player, move })
   }
 
-  scores = @score(position, edit scored)
-  Advice { line, scores, kingmakers, positions_scored: scored }
+  scores = @score(position, edit work)
+  Advice { line, scores, kingmakers, positions_scored: work.positions_scored }
 }
 
 // Returns the move at one step of the line, and a report if that makes the player a kingmaker.
@@ -190,7 +193,7 @@ fn Search.play<G: Game>(
   depth: Size,
   step: Size,
   edit foreseen: Outcome?,
-  edit scored: Int,
+  edit work: Work,
 ) -> (G.Move, Kingmaker<G.Move>?) fails Problem {
   require depth > 0
   proved require player == position.turn(), 0 <= player < @bounds.player_count
@@ -227,8 +230,8 @@ fn Search.play<G: Game>(
   }
 
   var choice = match foreseen.take() {
-    some(outcome) => @recall(position, player, moves, depth, outcome, edit scored)
-    none => @choose(position, player, moves, depth, edit scored)
+    some(outcome) => @recall(position, player, moves, depth, outcome, edit work)
+    none => @choose(position, player, moves, depth, edit work)
   }
 
   if @ties is :last_listed { choice.tied.reverse() }

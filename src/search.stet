@@ -55,8 +55,8 @@ fn Search.mover<G: Game>(self, position: G) -> Player fails Problem {
   player
 }
 
-fn Search.score<G: Game>(self, position: G, edit scored: Int) -> List<Int> fails Problem {
-  scored += 1
+fn Search.score<G: Game>(self, position: G, edit work: Work) -> List<Int> fails Problem {
+  work.positions_scored += 1
   scores = position.scores()
   @bounds.check(scores)
   scores
@@ -79,7 +79,7 @@ fn Search.probe<G: Game>(
   depth: Size,
   asker: Aim,
   window: Range,
-  edit scored: Int,
+  edit work: Work,
 ) -> Verdict fails Problem {
   proved require @aims.has(asker)
 
@@ -101,19 +101,19 @@ fn Search.probe<G: Game>(
   decreases (depth, 1)
 
   if depth == 0 {
-    return :exact(Outcome { scores: @score(position, edit scored) })
+    return :exact(Outcome { scores: @score(position, edit work) })
   }
 
   moves = @ties.ordered_moves(position)
   if moves.is_empty() {
-    return :exact(Outcome { scores: @score(position, edit scored) })
+    return :exact(Outcome { scores: @score(position, edit work) })
   }
 
   player = @mover(position)
   aim = @aims.aim_of[player]
   if aim == asker {
     // allow(deep-input): it goes no deeper than the depth that the caller asked for.
-    return @best_outcome(position, player, moves, depth, window, edit scored)
+    return @best_outcome(position, player, moves, depth, window, edit work)
   }
 
   proof if @bounds.hold_for(position, depth) {
@@ -124,7 +124,7 @@ fn Search.probe<G: Game>(
   // What's too good for this player leaves too little for the asker, and the other way round.
   restated = @bounds.of_both(asker, aim).plus(window.negated())
   proof restating_loses_nothing(@bounds, @aims, asker, aim)
-  match @best_outcome(position, player, moves, depth, restated, edit scored) {
+  match @best_outcome(position, player, moves, depth, restated, edit work) {
     :exact(outcome) => :exact(outcome)
     :below => :above
     :above => :below
@@ -139,7 +139,7 @@ fn Search.best_outcome<G: Game>(
   moves: [G.Move],
   depth: Size,
   window: Range,
-  edit scored: Int,
+  edit work: Work,
 ) -> Verdict fails Problem {
   require depth > 0
   proved require player == position.turn(), 0 <= player < @bounds.player_count
@@ -232,7 +232,7 @@ fn Search.best_outcome<G: Game>(
       break
     }
 
-    match @probe(position.after(move), depth - 1, aim, wanted, edit scored) {
+    match @probe(work.try_move(position, move), depth - 1, aim, wanted, edit work) {
       :below => {}
       :above => return :above
       :exact(outcome) => {
@@ -264,7 +264,7 @@ fn Search.choose<G: Game>(
   player: Player,
   moves: [G.Move],
   depth: Size,
-  edit scored: Int,
+  edit work: Work,
 ) -> Choice<G.Move> fails Problem {
   require depth > 0
   proved require player == position.turn(), 0 <= player < @bounds.player_count
@@ -330,7 +330,7 @@ fn Search.choose<G: Game>(
       best_index(@assumption, @ties, position, depth, index + 1) == if wins { index } else { best }
     }
 
-    outcome = match @probe(position.after(move), depth - 1, aim, wanted, edit scored) {
+    outcome = match @probe(work.try_move(position, move), depth - 1, aim, wanted, edit work) {
       :exact(found) => found
       :below => continue
       :above => {
@@ -392,7 +392,7 @@ fn Search.recall<G: Game>(
   moves: [G.Move],
   depth: Size,
   take outcome: Outcome,
-  edit scored: Int,
+  edit work: Work,
 ) -> Choice<G.Move> fails Problem {
   require depth > 0
   proved require player == position.turn(), 0 <= player < @bounds.player_count
@@ -432,7 +432,8 @@ fn Search.recall<G: Game>(
       continue
     }
 
-    :exact(other) = @probe(position.after(move), depth - 1, aim, wanted, edit scored) else continue
+    :exact(other) =
+      @probe(work.try_move(position, move), depth - 1, aim, wanted, edit work) else continue
     if @aims.worth(aim, other.scores) == worth {
       tied.push(Alternative { move, scores: other.scores })
     }

@@ -122,4 +122,5 @@ test "each problem says what's wrong" {
   expect "{Problem.wrong_score_count([1, 2])}" == "the scores [1, 2] aren't one for each player"
   expect "{Problem.outside_limits([9, 0])}" == "the scores [9, 0] are outside the game's limits"
   expect "{Problem.impossible_limits}" == "no scores could be within the game's limits"
+  expect "{Problem.budget_too_small(1)}" == "a budget of 1 is too small to look one move ahead"
 }

@@ -1,0 +1,115 @@
+import lookahead { Budget, DeepestAdvice, Game, Limits, Player, advise, advise_within }
+import ./trees { Tree, end, fork, limited, moves_of }
+
+// The game in README.md.
+data Sticks { left: Int, player: Player = 0 }
+
+Sticks is Game {
+  fn moves(self) -> List<Int> { [1, 2].filter(count => count <= @left) }
+  fn turn(self) -> Player { @player }
+
+  fn after(self, count: Int) -> Sticks { Sticks { left: @left - count, player: (@player + 1) % 3 } }
+
+  fn scores(self) -> List<Int> {
+    var scores = List.filled(3, 0)
+    if @left == 0 { scores[(@player + 2) % 3] = 1 }
+    scores
+  }
+
+  fn limits(self) -> Limits { Limits { lowest: 0, highest_total: 1 } }
+}
+
+fn sticks(left: Int, budget: Budget, greatest_depth: Size? = none) -> DeepestAdvice<Int> {
+  advise_within(Sticks { left }, budget, :selfish, :hurt(1), greatest_depth: greatest_depth)
+}
+
+const safe = 0
+const bold = 1
+
+// Player 0 can end the game with 3 for everyone, or be bold. Two forced moves follow that, and the
+// scores are `first`, `second` and `last` along the way.
+fn trap(first: [Int], second: [Int], last: [Int]) -> Tree {
+  later = Tree { player: 2, estimate: second, branches: [end(last)] }
+  game = fork(0, [end([3, 3, 3]), Tree { player: 1, estimate: first, branches: [later] }])
+  limited(game, Limits { lowest: 0, highest: 9 })
+}
+
+fn deepest(game: Tree, budget: Budget, greatest_depth: Size? = none) -> DeepestAdvice<Int> {
+  advise_within(game, budget, :selfish, :first_listed, greatest_depth: greatest_depth)
+}
+
+test "it stops at the greatest depth" {
+  DeepestAdvice { advice, depth, stop, .. } = sticks(5, 10_000, greatest_depth: 3)
+  expect stop == :greatest_depth and depth == 3
+  expect moves_of(advice) == [1, 1, 1] and advice.scores == [0, 0, 0]
+  expect advice.kingmakers.map(found => (found.player, found.step)) == [(0, 0), (1, 1)]
+  expect advice.kingmakers.all(found => found.affected == [2])
+}
+
+test "a budget can be used exactly, and one move fewer loses a depth" {
+  ample = sticks(5, 10_000, greatest_depth: 3)
+  expect sticks(5, ample.moves_tried, greatest_depth: 3) == ample
+  short = sticks(5, ample.moves_tried - 1, greatest_depth: 3)
+  expect short.stop == :out_of_budget and short.depth == 2
+  expect moves_of(short.advice) == [1, 1] and short.advice.kingmakers.is_empty()
+}
+
+test "twice the legal moves are enough for depth 1" {
+  answer = sticks(5, 4)
+  expect answer.stop == :out_of_budget and answer.depth == 1 and answer.moves_tried == 4
+  expect answer.advice.move() == 1 and answer.advice.scores == [0, 0, 0]
+}
+
+test "a budget that can't finish depth 1 is refused" {
+  budget = each(0, 1)
+  expect sticks(5, budget) fails :budget_too_small(budget)
+}
+
+test "a request that makes no sense gets its own failure, whatever the budget" {
+  (game, budget) = (Sticks { left: each(0, 5) }, each(0, 10_000))
+  expect advise_within(game, budget, :selfish, :hurt(7)) fails :no_such_player(7)
+  expect advise_within(game, budget, :teams([[0], [0]]), :hurt(1)) fails :in_two_teams(0)
+  expect advise_within(game, budget, :mixed([]), :hurt(1)) fails :wrong_stance_count(0)
+  impossible = limited(fork(0, [end([0, 0, 0])]), Limits { lowest: 1, highest: 0 })
+  expect deepest(impossible, budget) fails :impossible_limits
+}
+
+test "a greatest depth of 0 needs no budget" {
+  answer = sticks(5, 0, greatest_depth: 0)
+  expect answer.stop == :greatest_depth and answer.depth == 0 and answer.moves_tried == 0
+  expect answer.advice.move() is none and answer.advice.scores == [0, 0, 0]
+}
+
+test "the limits have to hold at every depth that's tried" {
+  game = trap([5, 2, 2], [50, 2, 2], [0, 4, 5])
+  expect deepest(game, 1000) fails :outside_limits([50, 2, 2])
+  expect advise(game, 1, :selfish, :first_listed).move() == bold
+  expect advise(game, 3, :selfish, :first_listed).move() == safe
+}
+
+test "a mistake that the unfinished search meets is a failure" {
+  // Depth 1 takes three moves, and depth 2 would take five more.
+  bad_score = fork(0, [Tree { ..fork(1, [end([1])]), estimate: [5, 0, 0] }, end([3, 3, 3])])
+  expect deepest(bad_score, 4).depth == 1
+  expect deepest(bad_score, 5) fails :wrong_score_count([1])
+  bad_turn = fork(0, [fork(7, [end([5, 0, 0])]), end([3, 3, 3])])
+  expect deepest(bad_turn, 3).depth == 1
+  expect deepest(bad_turn, 4) fails :no_such_player(7)
+  expect deepest(bad_turn.branches[0], 0) fails :no_such_player(7)
+}
+
+// Each player in turn has one move, for ever.
+data Treadmill { player: Player }
+
+Treadmill is Game {
+  fn moves(self) -> List<Int> { [0] }
+  fn after(self, _move: Int) -> Treadmill { Treadmill { player: (@player + 1) % 3 } }
+  fn turn(self) -> Player { @player }
+  fn scores(self) -> List<Int> { [0, 0, 0] }
+}
+
+test "forced moves count, so a game that never ends runs out of budget" {
+  answer = advise_within(Treadmill { player: 0 }, 1_000_000, :selfish, :first_listed)
+  expect answer.stop == :out_of_budget and answer.moves_tried == 1_000_000
+  expect answer.depth >= 1413 and answer.advice.line.size == answer.depth
+}
