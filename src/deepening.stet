@@ -4,6 +4,8 @@ part of lookahead
 
 // Why no greater depth was searched. If several apply, it's the first of them.
 pub type Stop =
+  // No greater depth could change the move, the line, the scores or the kingmakers.
+  | final
   // It finished the greatest depth that you gave.
   | greatest_depth
   // It couldn't finish the next depth.
@@ -33,10 +35,10 @@ pub fn advise_within<G: Game>(
   // Depth 0 is nothing to fall back on. It has no move, and holds the starting scores to the
   // limits.
   var depth: Size = if greatest_depth == 0 or game.moves().is_empty() { 0 } else { 1 }
-  var work = Work { budget }
+  var work = Work { budget, saw_only_endings: true }
   var advice = search.advice(game, depth, edit work)
-  while depth != greatest_depth {
-    work.positions_scored = 0
+  while not work.saw_only_endings and depth != greatest_depth {
+    work = Work { budget, moves_tried: work.moves_tried, saw_only_endings: true }
     advice = search.advice(game, depth + 1, edit work) catch :budget_too_small(_) {
       return DeepestAdvice { advice, depth, moves_tried: work.moves_tried, stop: :out_of_budget }
     }
@@ -44,5 +46,6 @@ pub fn advise_within<G: Game>(
     depth += 1
   }
 
-  DeepestAdvice { advice, depth, moves_tried: work.moves_tried, stop: :greatest_depth }
+  stop: Stop = if work.saw_only_endings { :final } else { :greatest_depth }
+  DeepestAdvice { advice, depth, moves_tried: work.moves_tried, stop }
 }

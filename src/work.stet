@@ -10,8 +10,12 @@ type Work {
   budget: Budget? = none,
   // This counts every search that the request has made.
   moves_tried: Int = 0,
-  // This counts only the latest one.
+  // The rest are about only the latest one.
   positions_scored: Int = 0,
+  // Whether the game is over at each position that's been scored. If so, the depth has cut nothing
+  // short, and a deeper search would go just the same way. A request for a fixed depth starts with
+  // false, so that it never pays for finding out.
+  saw_only_endings: Bool = false,
 }
 
 // Every move that's tried goes through here, so that none escapes the budget.
