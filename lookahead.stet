@@ -125,7 +125,8 @@ fn Search.advice<G: Game>(self, game: G, depth: Size, edit work: Work) -> Advice
     fails Problem {
   spec is_sound = @bounds.hold_for(game, depth)
 
-  claim if is_sound {
+  claim work.follows(old work, fails :budget_too_small(_))
+  claim if is_sound and not fails :budget_too_small(_) {
     succeeds
       and identical(result.line, line_to_ending(@assumption, @ties, game, depth))
       and result.scores == ending(@assumption, @ties, game, depth).scores()
@@ -141,6 +142,7 @@ fn Search.advice<G: Game>(self, game: G, depth: Size, edit work: Work) -> Advice
   var position = copy game, line = List<Step<G.Move>>(), kingmakers = List<Kingmaker<G.Move>>()
   var foreseen: Outcome? = none
   for step in 0..depth {
+    invariant work.follows(old work, ran_out: false)
     invariant if is_sound {
       @bounds.hold_for(position, depth - step)
         and identical(
@@ -203,7 +205,8 @@ fn Search.play<G: Game>(
   spec is_sound = @bounds.hold_for(position, depth)
     and if old foreseen is some(outcome) { outcome.is_of(@assumption, @ties, position, depth) }
 
-  claim if is_sound {
+  claim work.follows(old work, fails :budget_too_small(_))
+  claim if is_sound and not fails :budget_too_small(_) {
     succeeds
       and identical(result.0, moves[best_index(@assumption, @ties, position, depth, moves.size)])
       and identical(

@@ -20,6 +20,24 @@ pub data DeepestAdvice<Move: Owned> {
   stop: Stop,
 }
 
+// Whether it kept to the greatest depth, and gave up only on reaching that or spending the budget.
+spec fn DeepestAdvice.stops_for_a_reason(self, budget: Int, greatest_depth: Size?) -> Bool {
+  @depth <= (greatest_depth else @depth) and match @stop {
+    :final => true
+    :greatest_depth => @depth == greatest_depth
+    :out_of_budget => @depth != greatest_depth and @moves_tried == budget
+  }
+}
+
+// Whether a large enough budget could have this depth searched.
+spec fn may_try<G: Game>(game: G, greatest_depth: Size?, depth: Int) -> Bool {
+  if stops_at(game, greatest_depth else 1) {
+    depth == 0
+  } else {
+    1 <= depth <= (greatest_depth else depth)
+  }
+}
+
 // Looks one move ahead, then two, and so on, and answers from the deepest search that it finished.
 // It tries at most `budget` moves in all, and fails if that's too few to finish depth 1.
 pub fn advise_within<G: Game>(
@@ -30,16 +48,77 @@ pub fn advise_within<G: Game>(
   prune: Bool = true,
   greatest_depth: Size? = none,
 ) -> DeepestAdvice<G.Move> fails Problem {
+  spec is_valid = is_valid_request(game, assumption, ties)
+
+  // The count stays within the budget, and it never gives up while any of that is left.
+  claim if succeeds {
+    result.moves_tried <= budget and result.stops_for_a_reason(budget, greatest_depth)
+  }
+
+  // This is the same answer that `advise` claims to give for that depth.
+  claim if succeeds and keeps_its_word(game, result.depth) {
+    is_advice_for(result.advice, assumption, ties, game, result.depth)
+  }
+
+  // A valid request is refused only for want of budget.
+  spec keeps_word = every depth: Size {
+    if may_try(game, greatest_depth, depth) { keeps_its_word(game, depth) }
+  }
+
+  claim if is_valid and keeps_word { succeeds or fails :budget_too_small(_) }
+  claim if not is_valid { fails and not fails :budget_too_small(_) }
+  claim terminates
+
+  proof if keeps_word {
+    first: Size = if may_try(game, greatest_depth, 0) { 0 } else { 1 }
+    prove may_try(game, greatest_depth, first) and keeps_its_word(game, first)
+    kept_limits_can_be_met(game, first, game.limits(), game.scores().size)
+  }
+
   search = Search(game, assumption, ties, prune)
+  prove every depth: Size {
+    search.bounds.hold_for(game, depth) == keeps_its_word(game, depth)
+  } by {
+    bounds_hold(search.bounds, game.limits(), game, depth)
+  }
+
+  search.deepen(game, budget, greatest_depth)
+}
+
+fn Search.deepen<G: Game>(
+  self,
+  game: G,
+  budget: Budget,
+  greatest_depth: Size?,
+) -> DeepestAdvice<G.Move> fails Problem {
+  claim if succeeds {
+    result.moves_tried <= budget and result.stops_for_a_reason(budget, greatest_depth)
+  }
+
+  claim if succeeds and @bounds.hold_for(game, result.depth) {
+    is_advice_for(result.advice, @assumption, @ties, game, result.depth)
+  }
+
+  spec is_sound = every depth: Size {
+    if may_try(game, greatest_depth, depth) { @bounds.hold_for(game, depth) }
+  }
+
+  claim if is_sound { succeeds or fails :budget_too_small(_) }
 
   // Depth 0 is nothing to fall back on. It has no move, and holds the starting scores to the
   // limits.
   var depth: Size = if greatest_depth == 0 or game.moves().is_empty() { 0 } else { 1 }
   var work = Work { budget, saw_only_endings: true }
-  var advice = search.advice(game, depth, edit work)
+  var advice = @advice(game, depth, edit work)
   while not work.saw_only_endings and depth != greatest_depth {
+    decreases Int.max_value() - depth
+    invariant work.budget == budget, depth <= (greatest_depth else depth)
+    invariant if @bounds.hold_for(game, depth) {
+      is_advice_for(advice, @assumption, @ties, game, depth)
+    }
+
     work = Work { budget, moves_tried: work.moves_tried, saw_only_endings: true }
-    advice = search.advice(game, depth + 1, edit work) catch :budget_too_small(_) {
+    advice = @advice(game, depth + 1, edit work) catch :budget_too_small(_) {
       return DeepestAdvice { advice, depth, moves_tried: work.moves_tried, stop: :out_of_budget }
     }
 

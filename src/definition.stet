@@ -211,3 +211,16 @@ spec fn kingmakers_to_ending<G: Game>(
   kingmaker_at(assumption, ties, position, depth, here)
     + kingmakers_to_ending(assumption, ties, position.after(move), depth - 1, step + 1)
 }
+
+// Whether this is the advice for a depth.
+spec fn is_advice_for<G: Game>(
+  advice: Advice<G.Move>,
+  assumption: Assumption,
+  ties: Ties,
+  game: G,
+  depth: Int,
+) -> Bool {
+  identical(advice.line, line_to_ending(assumption, ties, game, depth))
+    and advice.scores == ending(assumption, ties, game, depth).scores()
+    and identical(advice.kingmakers, kingmakers_to_ending(assumption, ties, game, depth, 0))
+}

@@ -139,3 +139,9 @@ spec fn Bounds.hold_after<G: Game>(
 ) -> Bool {
   every index, move in moves { index >= count or @hold_for(position.after(move), depth - 1) }
 }
+
+// Whether a search could have made this tally from an earlier one. It only runs out of budget once
+// it has tried all the moves that it may.
+spec fn Work.follows(self, earlier: Work, ran_out: Bool) -> Bool {
+  @budget == earlier.budget and if ran_out { @budget is some(budget) and @moves_tried == budget }
+}

@@ -87,7 +87,8 @@ fn Search.probe<G: Game>(
 
   spec truth = ending(@assumption, @ties, position, depth).scores()
 
-  claim if @bounds.hold_for(position, depth) {
+  claim work.follows(old work, fails :budget_too_small(_))
+  claim if @bounds.hold_for(position, depth) and not fails :budget_too_small(_) {
     succeeds
       and result.is_true_of(truth, @aims.value(asker, truth), window)
       and if result is :exact(found) { found.is_of(@assumption, @ties, position, depth) }
@@ -150,7 +151,8 @@ fn Search.best_outcome<G: Game>(
   spec is_sound = @bounds.hold_for(position, depth)
   spec truth = ending(@assumption, @ties, position, depth).scores()
 
-  claim if is_sound {
+  claim work.follows(old work, fails :budget_too_small(_))
+  claim if is_sound and not fails :budget_too_small(_) {
     succeeds
       and result.is_true_of(truth, @aims.value(@aims.aim_of[player], truth), window)
       and if result is :exact(found) { found.is_of(@assumption, @ties, position, depth) }
@@ -169,6 +171,8 @@ fn Search.best_outcome<G: Game>(
   proof aim_has_a_range(@bounds, @aims, aim)
   var best: Outcome? = none, best_at = 0, wanted = window
   for index, move in moves {
+    invariant work.follows(old work, ran_out: false)
+
     spec leader = ending_after(
       @assumption,
       @ties,
@@ -276,7 +280,8 @@ fn Search.choose<G: Game>(
   spec truth = ending(@assumption, @ties, position, depth).scores()
   spec all = options(@assumption, @ties, position, depth, moves)
 
-  claim if is_sound {
+  claim work.follows(old work, fails :budget_too_small(_))
+  claim if is_sound and not fails :budget_too_small(_) {
     succeeds
       and identical(result.tied, as_good_as(@assumption, player, truth, all))
       and result.outcome.is_of(@assumption, @ties, position, depth)
@@ -289,6 +294,8 @@ fn Search.choose<G: Game>(
   var tied = List<Alternative<G.Move>>(), wanted = @bounds.of_aim(aim)
   var winner: Outcome? = none, winner_at = 0
   for index, move in moves {
+    invariant work.follows(old work, ran_out: false)
+
     spec best = best_index(@assumption, @ties, position, depth, index)
     spec leader = ending_after(@assumption, @ties, position, depth, best).scores()
 
@@ -405,7 +412,8 @@ fn Search.recall<G: Game>(
   spec truth = ending(@assumption, @ties, position, depth).scores()
   spec all = options(@assumption, @ties, position, depth, moves)
 
-  claim if is_sound {
+  claim work.follows(old work, fails :budget_too_small(_))
+  claim if is_sound and not fails :budget_too_small(_) {
     succeeds
       and identical(result.tied, as_good_as(@assumption, player, truth, all))
       and result.outcome.is_of(@assumption, @ties, position, depth)
@@ -417,6 +425,7 @@ fn Search.recall<G: Game>(
   wanted = if @prune { Range { low: worth, high: worth } } else { @bounds.of_aim(aim) }
   var tied = List<Alternative<G.Move>>()
   for index, move in moves {
+    invariant work.follows(old work, ran_out: false)
     invariant if is_sound {
       identical(tied, as_good_as(@assumption, player, truth, all[..index]))
     }

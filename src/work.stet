@@ -17,6 +17,7 @@ type Work {
   // false, so that it never pays for finding out.
   saw_only_endings: Bool = false,
 }
+  claim if @budget is some(budget) { @moves_tried <= budget }
 
 // Every move that's tried goes through here, so that none escapes the budget.
 fn Work.try_move<G: Game>(edit self, position: G, move: G.Move) -> G fails Problem {
