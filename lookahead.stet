@@ -123,18 +123,19 @@ pub fn advise<G: Game>(
 // step only has to look for ties among the moves that aren't played.
 fn Search.advice<G: Game>(self, game: G, depth: Size, edit work: Work) -> Advice<G.Move>
     fails Problem {
-  spec is_sound = @bounds.hold_for(game, depth)
+  spec reach = depth + @further
+  spec is_sound = @bounds.hold_for(game, reach)
 
   claim work.follows(old work, fails :budget_too_small(_))
-  claim if is_sound and not fails :budget_too_small(_) {
+  claim if is_sound and @can_vouch(work) and not fails :budget_too_small(_) {
     succeeds
-      and identical(result.line, line_to_ending(@assumption, @ties, game, depth))
-      and result.scores == ending(@assumption, @ties, game, depth).scores()
-      and identical(result.kingmakers, kingmakers_to_ending(@assumption, @ties, game, depth, 0))
+      and identical(result.line, line_to_ending(@assumption, @ties, game, reach))
+      and result.scores == ending(@assumption, @ties, game, reach).scores()
+      and identical(result.kingmakers, kingmakers_to_ending(@assumption, @ties, game, reach, 0))
   }
 
   claim if succeeds {
-    (@prune or is_sound)
+    (@prune or @bounds.hold_for(game, depth))
       and @bounds.allows(result.scores)
       and every step in result.line { 0 <= step.player < @bounds.player_count }
   }
@@ -143,31 +144,31 @@ fn Search.advice<G: Game>(self, game: G, depth: Size, edit work: Work) -> Advice
   var foreseen: Outcome? = none
   for step in 0..depth {
     invariant work.follows(old work, ran_out: false)
-    invariant if is_sound {
-      @bounds.hold_for(position, depth - step)
+    invariant if is_sound and @can_vouch(work) {
+      @bounds.hold_for(position, reach - step)
         and identical(
-          ending(@assumption, @ties, position, depth - step),
-          ending(@assumption, @ties, game, depth),
+          ending(@assumption, @ties, position, reach - step),
+          ending(@assumption, @ties, game, reach),
         )
         and identical(
-          line + line_to_ending(@assumption, @ties, position, depth - step),
-          line_to_ending(@assumption, @ties, game, depth),
+          line + line_to_ending(@assumption, @ties, position, reach - step),
+          line_to_ending(@assumption, @ties, game, reach),
         )
     }
 
-    invariant if is_sound {
+    invariant if is_sound and @can_vouch(work) {
       identical(
-        kingmakers + kingmakers_to_ending(@assumption, @ties, position, depth - step, step),
-        kingmakers_to_ending(@assumption, @ties, game, depth, 0),
+        kingmakers + kingmakers_to_ending(@assumption, @ties, position, reach - step, step),
+        kingmakers_to_ending(@assumption, @ties, game, reach, 0),
       )
     }
 
-    invariant if is_sound and foreseen is some(outcome) {
-      outcome.is_of(@assumption, @ties, position, depth - step)
+    invariant if is_sound and @can_vouch(work) and foreseen is some(outcome) {
+      outcome.is_of(@assumption, @ties, position, reach - step)
     }
 
     invariant if not @prune and (foreseen is not none or @bounds.hold_for(position, depth - step)) {
-      is_sound
+      @bounds.hold_for(game, depth)
     }
 
     invariant every earlier in line { 0 <= earlier.player < @bounds.player_count }
@@ -201,20 +202,21 @@ fn Search.play<G: Game>(
   proved require player == position.turn(), 0 <= player < @bounds.player_count
   proved require moves.size > 0, identical(moves, @ties.in_order(position))
 
-  spec truth = ending(@assumption, @ties, position, depth).scores()
-  spec is_sound = @bounds.hold_for(position, depth)
-    and if old foreseen is some(outcome) { outcome.is_of(@assumption, @ties, position, depth) }
+  spec reach = depth + @further
+  spec truth = ending(@assumption, @ties, position, reach).scores()
+  spec is_sound = @bounds.hold_for(position, reach)
+    and if old foreseen is some(outcome) { outcome.is_of(@assumption, @ties, position, reach) }
 
   claim work.follows(old work, fails :budget_too_small(_))
-  claim if is_sound and not fails :budget_too_small(_) {
+  claim if is_sound and @can_vouch(work) and not fails :budget_too_small(_) {
     succeeds
-      and identical(result.0, moves[best_index(@assumption, @ties, position, depth, moves.size)])
+      and identical(result.0, moves[best_index(@assumption, @ties, position, reach, moves.size)])
       and identical(
         if result.1 is some(found) { [found] } else { [] },
-        kingmaker_at(@assumption, @ties, position, depth, step),
+        kingmaker_at(@assumption, @ties, position, reach, step),
       )
       and if foreseen is some(outcome) {
-        outcome.is_of(@assumption, @ties, position.after(result.0), depth - 1)
+        outcome.is_of(@assumption, @ties, position.after(result.0), reach - 1)
       }
   }
 
@@ -227,7 +229,7 @@ fn Search.play<G: Game>(
 
   // A forced move needs no search.
   if moves.size == 1 {
-    proof forced_move_affects_nobody(@assumption, @ties, position, depth, step)
+    proof forced_move_affects_nobody(@assumption, @ties, position, reach, step)
     if edit foreseen is some(outcome) { _ = outcome.path.pop() }
     return (moves[0], none)
   }
@@ -238,7 +240,7 @@ fn Search.play<G: Game>(
   }
 
   if @ties is :last_listed { choice.tied.reverse() }
-  proof ties_in_the_games_order(@assumption, @ties, position, depth, truth)
+  proof ties_in_the_games_order(@assumption, @ties, position, reach, truth)
   kingmaker = find_kingmaker(step, player, choice.outcome.scores, choice.tied)
   move = moves[choice.outcome.path.pop() else panic("a choice has a move")]
   foreseen = take choice.outcome

@@ -95,15 +95,18 @@ fn Search.deepen<G: Game>(
     result.moves_tried <= budget and result.stops_for_a_reason(budget, greatest_depth)
   }
 
-  claim if succeeds and @bounds.hold_for(game, result.depth) {
-    is_advice_for(result.advice, @assumption, @ties, game, result.depth)
+  // The advice is that of the reported depth, and if it's final, that of any greater depth too.
+  claim if succeeds and (@further == 0 or result.stop is :final) {
+    if @bounds.hold_for(game, result.depth + @further) {
+      is_advice_for(result.advice, @assumption, @ties, game, result.depth + @further)
+    }
   }
 
   spec is_sound = every depth: Size {
     if may_try(game, greatest_depth, depth) { @bounds.hold_for(game, depth) }
   }
 
-  claim if is_sound { succeeds or fails :budget_too_small(_) }
+  claim if is_sound and @further == 0 { succeeds or fails :budget_too_small(_) }
 
   // Depth 0 is nothing to fall back on. It has no move, and holds the starting scores to the
   // limits.
@@ -113,8 +116,8 @@ fn Search.deepen<G: Game>(
   while not work.saw_only_endings and depth != greatest_depth {
     decreases Int.max_value() - depth
     invariant work.budget == budget, depth <= (greatest_depth else depth)
-    invariant if @bounds.hold_for(game, depth) {
-      is_advice_for(advice, @assumption, @ties, game, depth)
+    invariant if @can_vouch(work) and @bounds.hold_for(game, depth + @further) {
+      is_advice_for(advice, @assumption, @ties, game, depth + @further)
     }
 
     work = Work { budget, moves_tried: work.moves_tried, saw_only_endings: true }

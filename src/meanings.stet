@@ -143,5 +143,10 @@ spec fn Bounds.hold_after<G: Game>(
 // Whether a search could have made this tally from an earlier one. It only runs out of budget once
 // it has tried all the moves that it may.
 spec fn Work.follows(self, earlier: Work, ran_out: Bool) -> Bool {
-  @budget == earlier.budget and if ran_out { @budget is some(budget) and @moves_tried == budget }
+  @budget == earlier.budget
+    and (earlier.saw_only_endings or not @saw_only_endings)
+    and if ran_out { @budget is some(budget) and @moves_tried == budget }
 }
+
+// Whether what the search has found so far would stand if it looked `further` moves deeper.
+spec fn Search.can_vouch(self, work: Work) -> Bool { @further == 0 or work.saw_only_endings }

@@ -15,6 +15,9 @@ type Search {
   aims: Aims,
   ties: Ties,
   prune: Bool,
+  // The claims judge a search by the plain one that looks this many moves further. No code can read
+  // it, so what's proved for any value of it is true of the one real search.
+  further: ProofOnly<Size> = proof_only(0),
 }
   claim @aims.side_of.size == @bounds.player_count
   claim @aims.express(@assumption)
@@ -40,6 +43,7 @@ fn Search.new<G: Game>(game: G, assumption: Assumption, ties: Ties, prune: Bool)
       and result.assumption == assumption
       and identical(result.ties, ties)
       and result.prune == prune
+      and result.further == 0
   }
 
   player_count = game.scores().size
@@ -85,13 +89,16 @@ fn Search.probe<G: Game>(
 ) -> Verdict fails Problem {
   proved require @aims.has(asker)
 
-  spec truth = ending(@assumption, @ties, position, depth).scores()
+  spec reach = depth + @further
+  spec truth = ending(@assumption, @ties, position, reach).scores()
 
   claim work.follows(old work, fails :budget_too_small(_))
-  claim if @bounds.hold_for(position, depth) and not fails :budget_too_small(_) {
+  claim if @bounds.hold_for(position, reach)
+      and @can_vouch(work)
+      and not fails :budget_too_small(_) {
     succeeds
       and result.is_true_of(truth, @aims.value(asker, truth), window)
-      and if result is :exact(found) { found.is_of(@assumption, @ties, position, depth) }
+      and if result is :exact(found) { found.is_of(@assumption, @ties, position, reach) }
   }
 
   // These two hold even for a game that breaks its word.
@@ -119,8 +126,8 @@ fn Search.probe<G: Game>(
     return @best_outcome(position, player, moves, depth, window, edit work)
   }
 
-  proof if @bounds.hold_for(position, depth) {
-    outcome_is_allowed(@bounds, @assumption, @ties, position, depth)
+  proof if @bounds.hold_for(position, reach) {
+    outcome_is_allowed(@bounds, @assumption, @ties, position, reach)
     values_are_limited(@bounds, @aims, asker, aim, truth)
   }
 
@@ -148,14 +155,15 @@ fn Search.best_outcome<G: Game>(
   proved require player == position.turn(), 0 <= player < @bounds.player_count
   proved require moves.size > 0, identical(moves, @ties.in_order(position))
 
-  spec is_sound = @bounds.hold_for(position, depth)
-  spec truth = ending(@assumption, @ties, position, depth).scores()
+  spec reach = depth + @further
+  spec is_sound = @bounds.hold_for(position, reach)
+  spec truth = ending(@assumption, @ties, position, reach).scores()
 
   claim work.follows(old work, fails :budget_too_small(_))
-  claim if is_sound and not fails :budget_too_small(_) {
+  claim if is_sound and @can_vouch(work) and not fails :budget_too_small(_) {
     succeeds
       and result.is_true_of(truth, @aims.value(@aims.aim_of[player], truth), window)
-      and if result is :exact(found) { found.is_of(@assumption, @ties, position, depth) }
+      and if result is :exact(found) { found.is_of(@assumption, @ties, position, reach) }
   }
 
   spec range = @bounds.of_aim(@aims.aim_of[player])
@@ -177,13 +185,13 @@ fn Search.best_outcome<G: Game>(
       @assumption,
       @ties,
       position,
-      depth,
-      best_index(@assumption, @ties, position, depth, index),
+      reach,
+      best_index(@assumption, @ties, position, reach, index),
     ).scores()
 
     // The best so far is what the unpruned search would hold, unless that's below the window.
     invariant wanted.high == window.high, wanted.low >= window.low
-    invariant if is_sound {
+    invariant if is_sound and @can_vouch(work) {
       if best is some(found) {
         index > 0
           and found.scores == leader
@@ -195,9 +203,9 @@ fn Search.best_outcome<G: Game>(
       }
     }
 
-    invariant if is_sound and best is some(found) {
-      best_at == best_index(@assumption, @ties, position, depth, index)
-        and found.is_of(@assumption, @ties, position.after(moves[best_at]), depth - 1)
+    invariant if is_sound and @can_vouch(work) and best is some(found) {
+      best_at == best_index(@assumption, @ties, position, reach, index)
+        and found.is_of(@assumption, @ties, position.after(moves[best_at]), reach - 1)
     }
 
     invariant if best is some(found) {
@@ -210,28 +218,28 @@ fn Search.best_outcome<G: Game>(
       wanted.low == window.low and @bounds.hold_after(position, depth, moves, index)
     }
 
-    spec next = ending_after(@assumption, @ties, position, depth, index).scores()
+    spec next = ending_after(@assumption, @ties, position, reach, index).scores()
     proof if is_sound {
-      holds_after(@bounds, @ties, position, depth, index)
-      outcome_is_allowed(@bounds, @assumption, @ties, position.after(move), depth - 1)
-      prove next == ending(@assumption, @ties, position.after(move), depth - 1).scores()
+      holds_after(@bounds, @ties, position, reach, index)
+      outcome_is_allowed(@bounds, @assumption, @ties, position.after(move), reach - 1)
+      prove next == ending(@assumption, @ties, position.after(move), reach - 1).scores()
       value_is_limited(@bounds, @aims, aim, next)
-      best_is_highest(@assumption, @ties, position, depth, index, moves.size)
-      outcome_is_allowed(@bounds, @assumption, @ties, position, depth)
+      best_is_highest(@assumption, @ties, position, reach, index, moves.size)
+      outcome_is_allowed(@bounds, @assumption, @ties, position, reach)
       value_is_worth(@aims, @assumption, player, next)
       value_is_worth(@aims, @assumption, player, truth)
-      leader_is_allowed(@bounds, @assumption, @ties, position, depth, index)
+      leader_is_allowed(@bounds, @assumption, @ties, position, reach, index)
       value_is_worth(@aims, @assumption, player, leader)
       if best is not none { tie_stands(@aims, @ties, player, next, leader) }
     }
 
     if wanted.low > ceiling {
-      proof if is_sound {
-        outcome_is_allowed(@bounds, @assumption, @ties, position, depth)
+      proof if is_sound and @can_vouch(work) {
+        outcome_is_allowed(@bounds, @assumption, @ties, position, reach)
         value_is_limited(@bounds, @aims, aim, truth)
         if best is not none {
           value_is_limited(@bounds, @aims, aim, leader)
-          ceiling_stands(@bounds, @aims, @assumption, @ties, position, depth, index, moves.size)
+          ceiling_stands(@bounds, @aims, @assumption, @ties, position, reach, index, moves.size)
         }
       }
 
@@ -276,19 +284,20 @@ fn Search.choose<G: Game>(
   proved require player == position.turn(), 0 <= player < @bounds.player_count
   proved require moves.size > 0, identical(moves, @ties.in_order(position))
 
-  spec is_sound = @bounds.hold_for(position, depth)
-  spec truth = ending(@assumption, @ties, position, depth).scores()
-  spec all = options(@assumption, @ties, position, depth, moves)
+  spec reach = depth + @further
+  spec is_sound = @bounds.hold_for(position, reach)
+  spec truth = ending(@assumption, @ties, position, reach).scores()
+  spec all = options(@assumption, @ties, position, reach, moves)
 
   claim work.follows(old work, fails :budget_too_small(_))
-  claim if is_sound and not fails :budget_too_small(_) {
+  claim if is_sound and @can_vouch(work) and not fails :budget_too_small(_) {
     succeeds
       and identical(result.tied, as_good_as(@assumption, player, truth, all))
-      and result.outcome.is_of(@assumption, @ties, position, depth)
+      and result.outcome.is_of(@assumption, @ties, position, reach)
       and every each in result.tied { each.scores.size == truth.size }
   }
 
-  claim if succeeds and not @prune { is_sound }
+  claim if succeeds and not @prune { @bounds.hold_for(position, depth) }
 
   aim = @aims.aim_of[player]
   var tied = List<Alternative<G.Move>>(), wanted = @bounds.of_aim(aim)
@@ -296,25 +305,25 @@ fn Search.choose<G: Game>(
   for index, move in moves {
     invariant work.follows(old work, ran_out: false)
 
-    spec best = best_index(@assumption, @ties, position, depth, index)
-    spec leader = ending_after(@assumption, @ties, position, depth, best).scores()
+    spec best = best_index(@assumption, @ties, position, reach, index)
+    spec leader = ending_after(@assumption, @ties, position, reach, best).scores()
 
-    invariant if is_sound {
+    invariant if is_sound and @can_vouch(work) {
       if winner is some(found) {
         index > 0
           and winner_at == best
-          and found.is_of(@assumption, @ties, position.after(moves[best]), depth - 1)
+          and found.is_of(@assumption, @ties, position.after(moves[best]), reach - 1)
           and wanted.low <= @aims.value(aim, leader)
       } else {
         index == 0 and tied.is_empty() and wanted.low == @bounds.of_aim(aim).low
       }
     }
 
-    invariant if is_sound {
+    invariant if is_sound and @can_vouch(work) {
       identical(tied, as_good_as(@assumption, player, leader, all[..index]))
     }
 
-    invariant if is_sound {
+    invariant if is_sound and @can_vouch(work) {
       every each in tied { each.scores.size == @bounds.player_count }
     }
 
@@ -323,20 +332,20 @@ fn Search.choose<G: Game>(
       wanted.low == @bounds.of_aim(aim).low and @bounds.hold_after(position, depth, moves, index)
     }
 
-    spec next = ending_after(@assumption, @ties, position, depth, index).scores()
+    spec next = ending_after(@assumption, @ties, position, reach, index).scores()
     proof if is_sound {
-      ties_after_one_more(@assumption, @ties, position, depth, index)
-      holds_after(@bounds, @ties, position, depth, index)
-      outcome_is_allowed(@bounds, @assumption, @ties, position.after(move), depth - 1)
+      ties_after_one_more(@assumption, @ties, position, reach, index)
+      holds_after(@bounds, @ties, position, reach, index)
+      outcome_is_allowed(@bounds, @assumption, @ties, position.after(move), reach - 1)
       value_is_limited(@bounds, @aims, aim, next)
       value_is_worth(@aims, @assumption, player, next)
-      leader_is_allowed(@bounds, @assumption, @ties, position, depth, index)
+      leader_is_allowed(@bounds, @assumption, @ties, position, reach, index)
       value_is_worth(@aims, @assumption, player, leader)
     }
 
     spec wins = index == 0 or beats(@assumption, @ties, player, next, leader)
-    prove if is_sound {
-      best_index(@assumption, @ties, position, depth, index + 1) == if wins { index } else { best }
+    prove if is_sound and @can_vouch(work) {
+      best_index(@assumption, @ties, position, reach, index + 1) == if wins { index } else { best }
     }
 
     outcome = match @probe(work.try_move(position, move), depth - 1, aim, wanted, edit work) {
@@ -356,34 +365,34 @@ fn Search.choose<G: Game>(
       if worth > to_beat { tied.clear() }
     }
 
-    prove if is_sound {
+    prove if is_sound and @can_vouch(work) {
       outcome.scores == next and (winner?.scores else next) == leader
     }
 
     spec gain = @assumption.worth(player, next) - @assumption.worth(player, leader)
     spec earlier = as_good_as(@assumption, player, leader, all[..index])
-    prove if is_sound {
+    prove if is_sound and @can_vouch(work) {
       gain >= 0 and identical(tied, if gain > 0 { [] } else { earlier })
     }
 
-    prove if is_sound {
+    prove if is_sound and @can_vouch(work) {
       identical(Alternative { move, scores: outcome.scores }, all[index])
     }
 
     tied.push(Alternative { move, scores: outcome.scores })
-    prove if is_sound {
+    prove if is_sound and @can_vouch(work) {
       identical(tied, if gain > 0 { [all[index]] } else { earlier + [all[index]] })
     }
 
     if @prune { wanted.low = worth }
     if winner is some(rival) and not @prefers(player, outcome.scores, rival.scores) { continue }
-    prove if is_sound { wins }
+    prove if is_sound and @can_vouch(work) { wins }
     winner = outcome
     winner_at = index
   }
 
   proof if is_sound {
-    outcome_is_allowed(@bounds, @assumption, @ties, position, depth)
+    outcome_is_allowed(@bounds, @assumption, @ties, position, reach)
   }
 
   proof if not @prune { holds_before(@bounds, @ties, position, depth) }
@@ -407,16 +416,17 @@ fn Search.recall<G: Game>(
   proved require player == position.turn(), 0 <= player < @bounds.player_count
   proved require moves.size > 0, identical(moves, @ties.in_order(position))
 
+  spec reach = depth + @further
   spec is_sound =
-    @bounds.hold_for(position, depth) and (old outcome).is_of(@assumption, @ties, position, depth)
-  spec truth = ending(@assumption, @ties, position, depth).scores()
-  spec all = options(@assumption, @ties, position, depth, moves)
+    @bounds.hold_for(position, reach) and (old outcome).is_of(@assumption, @ties, position, reach)
+  spec truth = ending(@assumption, @ties, position, reach).scores()
+  spec all = options(@assumption, @ties, position, reach, moves)
 
   claim work.follows(old work, fails :budget_too_small(_))
-  claim if is_sound and not fails :budget_too_small(_) {
+  claim if is_sound and @can_vouch(work) and not fails :budget_too_small(_) {
     succeeds
       and identical(result.tied, as_good_as(@assumption, player, truth, all))
-      and result.outcome.is_of(@assumption, @ties, position, depth)
+      and result.outcome.is_of(@assumption, @ties, position, reach)
       and every each in result.tied { each.scores.size == truth.size }
   }
 
@@ -426,14 +436,14 @@ fn Search.recall<G: Game>(
   var tied = List<Alternative<G.Move>>()
   for index, move in moves {
     invariant work.follows(old work, ran_out: false)
-    invariant if is_sound {
+    invariant if is_sound and @can_vouch(work) {
       identical(tied, as_good_as(@assumption, player, truth, all[..index]))
     }
 
-    spec next = ending_after(@assumption, @ties, position, depth, index).scores()
+    spec next = ending_after(@assumption, @ties, position, reach, index).scores()
     proof if is_sound {
-      holds_after(@bounds, @ties, position, depth, index)
-      outcome_is_allowed(@bounds, @assumption, @ties, position.after(move), depth - 1)
+      holds_after(@bounds, @ties, position, reach, index)
+      outcome_is_allowed(@bounds, @assumption, @ties, position.after(move), reach - 1)
       value_is_worth(@aims, @assumption, player, next)
       value_is_worth(@aims, @assumption, player, truth)
     }
