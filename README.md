@@ -78,6 +78,47 @@ Kingmakers are only looked for on the line. A tie in a branch that isn't played 
 
 `advise` fails with a `Problem` if it meets a player who doesn't exist, a player in two teams, the wrong number of stances or scores, scores outside the limits, or limits that nothing could meet.
 
+## A budget in place of a depth
+`advise_within` looks one move ahead, then two, and so on, and answers from the deepest search that it finished. Its budget counts *moves tried*: every call of your `after`, including forced moves, the hunt for kingmakers and the search that it didn't finish. No clock is read, so the same request always gets the same answer.
+
+```stet
+fn main() {
+  game = Sticks { left: 5, player: 0 }
+  for budget in [20, 10_000] {
+    answer = lookahead.advise_within(game, budget, assumption: :selfish, ties: :hurt(1))
+    Console.print("Depth {answer.depth}, {answer.moves_tried} moves tried: {answer.stop.name}")
+    Console.print("  Expect {answer.advice.scores}")
+  }
+}
+```
+```text
+Depth 2, 20 moves tried: out_of_budget
+  Expect [0, 0, 0]
+Depth 5, 92 moves tried: final
+  Expect [1, 0, 0]
+```
+
+A budget is any Int from 0 up. You can also pass a `greatest_depth`, and `prune` as you would to `advise`.
+
+| `DeepestAdvice` | |
+|-|-|
+| `advice` | Just what `advise` gives for that depth, so its `positions_scored` leaves out the other depths. |
+| `depth` | The deepest search that it finished. |
+| `moves_tried` | The moves tried in all. |
+| `stop` | Why it stopped, which is the first of these that applies. |
+
+| `stop` | |
+|-|-|
+| `:final` | No greater depth could change the move, line, scores or kingmakers. You're told so once the depth covers the longest way that the game could go, or sooner if all the longer ways are pruned. |
+| `:greatest_depth` | It finished the greatest depth that you gave. |
+| `:out_of_budget` | It couldn't finish the next depth. |
+
+A game that's over, or a greatest depth of 0, gets the advice for depth 0 on any budget. Otherwise, a budget that can't finish depth 1 fails with the `Problem` `:budget_too_small`. Twice the number of legal moves is always enough.
+
+It also fails as `advise` does, for a mistake at any depth that it tries, even the unfinished one. So your limits have to hold at all of them. The starting position's scores are exempt, unless the answer is for depth 0.
+
+**One budget reaches different depths** under different assumptions or tie rules, or without pruning. The promises that compare searches hold only at equal depths. On the same budget, turning pruning off can change the advice, and a ganged-up score can be above the selfish one.
+
 ## Limits and pruning
 `Limits` can give the `lowest` and `highest` score of any one player, and the `lowest_total` and `highest_total` of all of them. They have to hold wherever the search may stop, so they cover your estimates too.
 
@@ -85,7 +126,7 @@ Kingmakers are only looked for on the line. A tie in a branch that isn't played 
 
 A gang is pruned as in alpha-beta, with no limits needed, and so are two teams that share a fixed total. Selfish players can be pruned much less, and only with limits. List likely moves first (or last, under `:last_listed`) to prune more. The other three tie rules prune less, since they have to see each tie.
 
-The search finds the line once, and then goes back over the moves beside it to look for kingmakers. So however long the line is, it scores at most twice as many positions as a plain search would.
+The search finds the line once, and then goes back over the moves beside it to look for kingmakers. So however long the line is, the search at one depth scores at most twice as many positions as a plain search would.
 
 In the benchmark, which has four players, eight moves a turn and a depth of 8, an unpruned search scores 19 million positions in about 1.5 seconds. Pruned, it's 15 million for selfish players, 471,000 for two teams and 13,000 for a gang.
 
@@ -100,23 +141,33 @@ The search recurses once for each move, and a line that overflows the stack is a
 
 That's with the 64 MiB stack of a native Stet program. Code that's called from another language, or runs in a browser, has far less.
 
+A budget doesn't protect the stack. In a game of forced moves, it reaches a depth of about the square root of twice the budget. So if your game can go on that long, give a `greatest_depth` too.
+
 ## What's proved
-The claims are on `advise` and in src/laws.stet. They're measured against the plain search in src/definition.stet, which is written in terms of your own assumption and tie rule.
+The claims are on `advise` and `advise_within`, and in src/laws.stet. They're measured against the plain search in src/definition.stet, which is written in terms of your own assumption and tie rule.
 
 A game *keeps its word* if every turn within the depth is a real player's, and every position where the search could stop has one score for each player, within the limits. A request is *valid* if it names only real players, puts nobody in two teams, and under `:mixed` has one stance for each player.
 
-For any game that keeps its word:
+At a fixed depth, for any game that keeps its word:
 - A valid request is never refused.
-- Pruning never changes the move, the line, the scores or the kingmakers.
+- At the same depth, pruning never changes the move, the line, the scores or the kingmakers.
 - Each player on the line makes a move that's best for what you said they want, and a tie goes by the rule that you declared.
 - The kingmakers are exactly the steps on the line where an indifferent player decides someone else's score, with the right players and alternatives.
 - A player's score when the others gang up is never above their score when everyone is selfish, for the same game and depth, whatever tie rule each search has.
 
-For any game at all:
+At a fixed depth, for any game at all:
 - A request that isn't valid is refused.
 - With `prune: false`, a game that doesn't keep its word is refused.
 - Advice never has a turn that's nobody's in its `line`, or final `scores` outside the limits.
 - `advise` ends, if your functions do.
+
+Under a budget:
+- The reported `moves_tried` is never above the budget, nor the depth above your greatest. That it counts every call of your `after` is only tested.
+- If the game keeps its word at the reported depth, the move, line, scores and kingmakers are those that `advise` gives for that depth.
+- Final advice is what `advise` gives at every greater depth at which the game keeps its word.
+- It says `:greatest_depth` only at that depth, and `:out_of_budget` only short of it, with the whole budget spent.
+- A request that isn't valid is refused, and never for its budget. A valid one can be refused only for its budget, if the game keeps its word at every depth that could be tried.
+- `advise_within` ends, if your functions do.
 
 ### Where the proofs stop
 - They don't rule out a panic, whether from your functions, a full stack or a lack of memory. Indexes and sums that aren't proved are checked at run time.
@@ -128,5 +179,8 @@ For any game at all:
 - Which `Problem` a mistake gets, and its words.
 - How much is pruned, and `positions_scored`. The ranges that pruning goes by are compared with the true ones in a small world (lookahead.tests). The work is compared with a plain search's and textbook alpha-beta's, and with recorded counts for each kind of assumption and tie rule (tests/work.tests).
 - How long a line can be, and that a long one is quick (test/long_lines.sh).
+- That `moves_tried` is true, and that a budget gets as deep as deepening by hand would. test/moves_tried.sh counts the calls from the game's side.
+- That a larger budget never gives a smaller depth, which budgets are enough for depths 0 and 1, and that advice is final by the end of the game (tests/budget.tests and tests/random_budgets.tests).
+- That under a budget, a game that breaks its word gets the failure or the advice that fixed depths give (the same files).
 
 Random games are also compared with a second plain search (tests/model.tests), under every kind of assumption and tie rule. Some have long lines, or the largest and smallest Ints as scores.
