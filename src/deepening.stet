@@ -60,6 +60,15 @@ pub fn advise_within<G: Game>(
     is_advice_for(result.advice, assumption, ties, game, result.depth)
   }
 
+  // Final advice is that of every greater depth too.
+  claim if succeeds and result.stop is :final {
+    every further: Size {
+      if keeps_its_word(game, result.depth + further) {
+        is_advice_for(result.advice, assumption, ties, game, result.depth + further)
+      }
+    }
+  }
+
   // A valid request is refused only for want of budget.
   spec keeps_word = every depth: Size {
     if may_try(game, greatest_depth, depth) { keeps_its_word(game, depth) }
@@ -82,7 +91,18 @@ pub fn advise_within<G: Game>(
     bounds_hold(search.bounds, game.limits(), game, depth)
   }
 
-  search.deepen(game, budget, greatest_depth)
+  answer = search.deepen(game, budget, greatest_depth)
+  prove every further: Size {
+    if answer.stop is :final and keeps_its_word(game, answer.depth + further) {
+      is_advice_for(answer.advice, assumption, ties, game, answer.depth + further)
+    }
+  } by {
+    bounds_hold(search.bounds, game.limits(), game, answer.depth + further)
+    deeper = Search { ..search, further }
+    prove deeper.deepen(game, budget, greatest_depth) returns same and identical(same, answer)
+  }
+
+  answer
 }
 
 fn Search.deepen<G: Game>(
@@ -108,8 +128,7 @@ fn Search.deepen<G: Game>(
 
   claim if is_sound and @further == 0 { succeeds or fails :budget_too_small(_) }
 
-  // Depth 0 is nothing to fall back on. It has no move, and holds the starting scores to the
-  // limits.
+  // Depth 0 is nothing to fall back on. It has no move, and would check the starting scores.
   var depth: Size = if greatest_depth == 0 or game.moves().is_empty() { 0 } else { 1 }
   var work = Work { budget, saw_only_endings: true }
   var advice = @advice(game, depth, edit work)
