@@ -4,6 +4,7 @@ import lookahead { Assumption, Game, Limits, Player }
 const players = 4
 const width = 8
 const depth = 8
+const budget = 10_000_000
 const points = 1000
 
 // Every position has the same number of moves, and shares out the points by a hash of its history.
@@ -63,8 +64,22 @@ fn compare(title: Str, assumption: Assumption) {
   }
 }
 
+// Times a budget, and fails if its advice isn't that of the depth that it reached.
+fn spend_budget(title: Str, assumption: Assumption) {
+  game = Noise { hash: 1, player: 0 }
+  start = Clock.monotonic()
+  answer = lookahead.advise_within(game, budget, assumption, :first_listed)
+  time = Clock.monotonic() - start
+  Console.print("{title}, {budget.with_commas()} moves: depth {answer.depth} in {time.ms()} ms")
+  if answer.advice != lookahead.advise(game, answer.depth, assumption, :first_listed) {
+    fail Mismatch {}
+  }
+}
+
 fn main() {
   compare("selfish", :selfish)
   compare("ganged up", :ganged_up(0))
   compare("two teams", :teams([[0, 2], [1, 3]]))
+  spend_budget("selfish", :selfish)
+  spend_budget("ganged up", :ganged_up(0))
 }
