@@ -37,6 +37,7 @@ fn Search.new<G: Game>(game: G, assumption: Assumption, ties: Ties, prune: Bool)
     fails Problem {
   claim succeeds
     == (is_valid_request(game, assumption, ties) and game.limits().can_be_met(game.scores().size))
+  claim never fails :budget_too_small(_)
   claim if succeeds {
     result.bounds.player_count == game.scores().size
       and result.bounds.express(game.limits())
