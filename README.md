@@ -131,11 +131,11 @@ The search finds the line once, and then goes back over the moves beside it to l
 In the benchmark, which has four players, eight moves a turn and a depth of 8, an unpruned search scores 19 million positions in about 1.5 seconds. Pruned, it's 15 million for selfish players, 471,000 for two teams and 13,000 for a gang.
 
 ## Long lines
-The search recurses once for each move, and a line that overflows the stack is a panic. Each move takes about 900 bytes, plus at least one copy of the position. An array counts in full, and a List hardly at all, so keep a large board in a List.
+The search recurses once for each move, and a line that overflows the stack is a panic. Each move takes about 600 bytes, plus at least one copy of the position. An array counts in full, and a List hardly at all, so keep a large board in a List.
 
 | The position holds | Tested to | Overflows at about |
 |-|-:|-:|
-| A List of 361 Ints | 50,000 moves | 73,000 |
+| A List of 361 Ints | 50,000 moves | 110,000 |
 | An array of 361 Ints | 10,000 | 19,000 |
 | An array of 3,610 Ints | 1,000 | 2,200 |
 
