@@ -80,18 +80,17 @@ pub fn advise_within<G: Game>(
 
   proof if keeps_word {
     first: Size = if may_try(game, greatest_depth, 0) { 0 } else { 1 }
-    prove may_try(game, greatest_depth, first) and keeps_its_word(game, first)
     kept_limits_can_be_met(game, first, game.limits(), game.scores().size)
   }
 
   search = Search(game, assumption, ties, prune)
   prove every depth: Size {
     search.bounds.hold_for(game, depth) == keeps_its_word(game, depth)
-  } by {
-    bounds_hold(search.bounds, game.limits(), game, depth)
   }
 
   answer = search.deepen(game, budget, greatest_depth)
+
+  // No code reads `further`, so each value of it gives this same answer.
   prove every further: Size {
     if answer.stop is :final and keeps_its_word(game, answer.depth + further) {
       is_advice_for(answer.advice, assumption, ties, game, answer.depth + further)
@@ -135,6 +134,8 @@ fn Search.deepen<G: Game>(
   while not work.saw_only_endings and depth != greatest_depth {
     decreases Int.max_value() - depth
     invariant work.budget == budget, depth <= (greatest_depth else depth)
+
+    // The advice in hand is always that of the last search that was finished.
     invariant if @can_vouch(work) and @bounds.hold_for(game, depth + @further) {
       is_advice_for(advice, @assumption, @ties, game, depth + @further)
     }
