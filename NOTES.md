@@ -1,7 +1,7 @@
 # Notes
 
 ## Open questions about the spec
-None.
+- What should a budget get if it can finish depth 1 but not the first round? Answering only from whole rounds would mean a refusal or no move, which rule 7 forbids. So depth 1 is always searched first, and such a budget gets that advice, as out of budget at depth 1. The price is the moves that depth 1 takes, at most twice the legal moves, which the rounds then can't use.
 
 ## Rules that must always hold
 1. At the same depth, pruning never changes the move, the line, the scores or the kingmakers that I'm given.
@@ -10,13 +10,15 @@ None.
 4. My score when everyone gangs up on me is never above my score when everyone is selfish, for the same evaluation and depth.
 5. I'm told of every place on the line where an indifferent player decides someone else's score, and of no other.
 6. If a search meets a score that breaks my limits, or a player who doesn't exist, I get a failure and not advice. Under a budget that goes for every depth tried, even the unfinished one.
-7. If my game keeps to its limits and my request makes sense, I'm never refused, unless I give a budget that can't finish depth 1. Twice the number of legal moves always can.
+7. If my game keeps to its limits and my request makes sense, I'm never refused, unless I give a budget that can't finish depth 1. Twice the number of legal moves always can, whatever the round.
 8. However long the line is, the search at one depth scores at most twice as many positions as a plain one would.
 9. It never tries more moves than my budget, and reports truly how many it tried.
-10. Under a budget, my move, line, scores and kingmakers are exactly those that I'd get by asking for the reported depth.
+10. Under a budget, whatever the round, my move, line, scores and kingmakers are exactly those that I'd get by asking for the reported depth.
 11. If my game keeps its limits and I'm told that the advice is final, every greater depth gives that same advice.
-12. A budget gets me at least as deep as asking for depths 1, 2, 3 and so on would with that many moves tried in all, and a larger budget never gives a smaller depth.
-13. Under a budget, it stops and says that the advice is final once the depth covers the longest way that my game could go, if not sooner.
+12. A budget gets me at least as deep as asking for depths 1, 2, 3 and so on would with that many moves tried in all, rounded down to whole rounds, and a larger budget never gives a smaller depth.
+13. Under a budget, it stops and says that the advice is final once a finished search covers the longest way that my game could go, if not sooner.
+14. When it's out of budget, it answers from the deepest whole round that it finished, or from depth 1 if it finished none. A greatest depth inside a round is searched, and answered from, just as I gave it.
+15. With no round, or a round of 1, every answer is that of deepening one move at a time, including the moves tried.
 
 ## Other rules
 - Only the indifferent players on the expected line are reported, though a tie in a branch that isn't played can sway the advice too.
@@ -24,7 +26,7 @@ None.
 - A team wants the highest sum of its members' scores, even if one member pays for it.
 - A gang wants only the lowest score for its victim, whatever that costs its members.
 - The user's limits are trusted, so wrong ones can give wrong advice with no failure, if the scores that break them are pruned. Only `prune: false` is sure to notice.
-- A line can be as long as the stack allows (README.md has figures). A longer one is a panic and not a `Problem`, whether it comes of a depth or of a budget.
+- A line can be as long as the stack allows (README.md has figures). A longer one is a panic and not a `Problem`, whether it comes of a depth, a budget or a round.
 - There can be any number of players, but setting up a request takes time that grows with its square: under 0.1 s for 10,000 players, and 2 to 7 s for 100,000.
 - Games of one or two players are accepted too. The number of players is the number of scores at the starting position.
 - The starting position's scores needn't be within the limits, unless the search stops there.
@@ -33,3 +35,5 @@ None.
 - `:help(p)` and `:hurt(p)` bind player p too, which only shows when p's aim isn't their own score.
 - A kingmaker is reported even if the tie rule settles the choice firmly, since it's their aim that's indifferent.
 - If depth 1 meets a bad score or player before the budget runs out, that's the failure, and not that the budget is too small.
+- My limits have to hold at every depth, but a bad estimate at a depth that a round skips isn't noticed. Depth 1 is never skipped.
+- Final advice is reported at the depth that was searched, which a long round can put far past the end of the game. No depth is above 2^56, so a longer round is searched, and reported, at that depth.
