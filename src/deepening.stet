@@ -2,13 +2,16 @@
 
 part of lookahead
 
+// How many moves further each search looks than the one before.
+pub type Round = Int where it >= 1
+
 // Why no greater depth was searched. If several apply, it's the first of them.
 pub type Stop =
   // No greater depth could change the move, the line, the scores or the kingmakers.
   | final
   // It finished the greatest depth that you gave.
   | greatest_depth
-  // It couldn't finish the next depth.
+  // It couldn't finish the next search.
   | out_of_budget
 
 pub data DeepestAdvice<Move: Owned> {
@@ -38,8 +41,9 @@ spec fn may_try<G: Game>(game: G, greatest_depth: Size?, depth: Int) -> Bool {
   }
 }
 
-// Looks one move ahead, then two, and so on, and answers from the deepest search that it finished.
-// It tries at most `budget` moves in all, and fails if that's too few to finish depth 1.
+// Looks one round ahead, then two, and so on, and answers from the deepest search that it finished.
+// It tries at most `budget` moves in all. If that's too few to finish a round, it answers from
+// depth 1, and if it's too few even for that, it fails.
 pub fn advise_within<G: Game>(
   game: G,
   budget: Budget,
@@ -47,6 +51,7 @@ pub fn advise_within<G: Game>(
   ties: Ties,
   prune: Bool = true,
   greatest_depth: Size? = none,
+  round: Round = 1,
 ) -> DeepestAdvice<G.Move> fails Problem {
   spec is_valid = is_valid_request(game, assumption, ties)
 
@@ -88,7 +93,7 @@ pub fn advise_within<G: Game>(
     search.bounds.hold_for(game, depth) == keeps_its_word(game, depth)
   }
 
-  answer = search.deepen(game, budget, greatest_depth)
+  answer = search.deepen(game, budget, greatest_depth, round)
 
   // No code reads `further`, so each value of it gives this same answer.
   prove every further: Size {
@@ -98,7 +103,8 @@ pub fn advise_within<G: Game>(
   } by {
     bounds_hold(search.bounds, game.limits(), game, answer.depth + further)
     deeper = Search { ..search, further }
-    prove deeper.deepen(game, budget, greatest_depth) returns same and identical(same, answer)
+    prove deeper.deepen(game, budget, greatest_depth, round) returns same
+      and identical(same, answer)
   }
 
   answer
@@ -109,6 +115,7 @@ fn Search.deepen<G: Game>(
   game: G,
   budget: Budget,
   greatest_depth: Size?,
+  round: Round,
 ) -> DeepestAdvice<G.Move> fails Problem {
   claim if succeeds {
     result.moves_tried <= budget and result.stops_for_a_reason(budget, greatest_depth)
@@ -128,6 +135,7 @@ fn Search.deepen<G: Game>(
   claim if is_sound and @further == 0 { succeeds or fails :budget_too_small(_) }
 
   // Depth 0 is nothing to fall back on. It has no move, and would check the starting scores.
+  // So depth 1 comes first whatever the round, in case the budget can't finish a whole one.
   var depth: Size = if greatest_depth == 0 or game.moves().is_empty() { 0 } else { 1 }
   var work = Work { budget, saw_only_endings: true }
   var advice = @advice(game, depth, edit work)
@@ -140,14 +148,22 @@ fn Search.deepen<G: Game>(
       is_advice_for(advice, @assumption, @ties, game, depth + @further)
     }
 
+    next = next_depth(depth, round, greatest_depth)
     work = Work { budget, moves_tried: work.moves_tried, saw_only_endings: true }
-    advice = @advice(game, depth + 1, edit work) catch :budget_too_small(_) {
+    advice = @advice(game, next, edit work) catch :budget_too_small(_) {
       return DeepestAdvice { advice, depth, moves_tried: work.moves_tried, stop: :out_of_budget }
     }
 
-    depth += 1
+    depth = next
   }
 
   stop: Stop = if work.saw_only_endings { :final } else { :greatest_depth }
   DeepestAdvice { advice, depth, moves_tried: work.moves_tried, stop }
+}
+
+// The end of the round that the next move is in, unless the greatest depth cuts that round short.
+fn next_depth(depth: Size, round: Round, greatest_depth: Size?) -> Size {
+  // A round can be longer than the largest depth, which is already more than any line could fill.
+  end_of_round = (depth + 1).round_up(min(round, Size.largest()))
+  min(end_of_round, greatest_depth else end_of_round)
 }
