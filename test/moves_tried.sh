@@ -26,14 +26,16 @@ fn main() {
   for assumption in [Assumption.selfish, Assumption.ganged_up(0)] {
     for prune in [true, false] {
       for budget in [6, 50, 500, 1_000_000] {
-        answer = lookahead.advise_within(game, budget, assumption, :first_listed, prune, 7)
-        Log.line("budget {budget} {answer.moves_tried} {answer.depth}")
-        for depth in 1..=7 {
-          _ = lookahead.advise(game, depth, assumption, :first_listed, prune)
-          Log.line("fixed {depth}")
-        }
+        for round in [1, 2, 3] {
+          answer = lookahead.advise_within(game, budget, assumption, :first_listed, prune, 7, round)
+          Log.line("budget {budget} {answer.moves_tried} {answer.depth} {round}")
+          for depth in 1..=7 {
+            _ = lookahead.advise(game, depth, assumption, :first_listed, prune)
+            Log.line("fixed {depth}")
+          }
 
-        Log.line("compare")
+          Log.line("compare")
+        }
       }
     }
   }
@@ -43,12 +45,12 @@ END
 stet run tmp/moves_tried.stet 2> tmp/moves_tried.log || { tail -n 30 tmp/moves_tried.log; exit 1; }
 awk '
   /tried/ { count++ }
-  $1 == "budget" { budget = $2; reported = $3; depth = $4; tried = count; count = 0 }
+  $1 == "budget" { budget = $2; reported = $3; depth = $4; round = $5; tried = count; count = 0 }
   $1 == "fixed" && count <= budget { by_hand = $2 }
   $1 == "compare" {
-    if (tried <= budget && tried == reported && depth >= by_hand) passed++
-    else print "budget", budget, "tried", tried, "reported", reported, "depth", depth, "by hand", by_hand
+    if (tried <= budget && tried == reported && depth >= by_hand - by_hand % round) passed++
+    else print "budget", budget, "round", round, "tried", tried, "reported", reported, "depth", depth, "by hand", by_hand
     count = by_hand = 0
   }
-  END { exit passed != 16 }
+  END { exit passed != 48 }
 ' tmp/moves_tried.log
