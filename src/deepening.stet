@@ -60,6 +60,17 @@ pub fn advise_within<G: Game>(
     result.moves_tried <= budget and result.stops_for_a_reason(budget, greatest_depth)
   }
 
+  // Running out of budget never leaves a round half searched, unless it finished none at all.
+  claim if succeeds and result.stop is :out_of_budget {
+    result.depth % round == 0 or result.depth == 1
+  }
+
+  // Neither the budget nor the round ever leaves a player who has a move to make without one.
+  claim if succeeds and not game.moves().is_empty() and greatest_depth != 0 {
+    result.depth >= 1
+      and if keeps_its_word(game, result.depth) { not result.advice.line.is_empty() }
+  }
+
   // This is the same answer that `advise` claims to give for that depth.
   claim if succeeds and keeps_its_word(game, result.depth) {
     is_advice_for(result.advice, assumption, ties, game, result.depth)
@@ -121,6 +132,12 @@ fn Search.deepen<G: Game>(
     result.moves_tried <= budget and result.stops_for_a_reason(budget, greatest_depth)
   }
 
+  claim if succeeds and result.stop is :out_of_budget {
+    result.depth % round == 0 or result.depth == 1
+  }
+
+  claim if succeeds { may_try(game, greatest_depth, result.depth) }
+
   // The advice is that of the reported depth, and if it's final, that of any greater depth too.
   claim if succeeds and (@further == 0 or result.stop is :final) {
     if @bounds.hold_for(game, result.depth + @further) {
@@ -141,7 +158,9 @@ fn Search.deepen<G: Game>(
   var advice = @advice(game, depth, edit work)
   while not work.saw_only_endings and depth != greatest_depth {
     decreases Int.max_value() - depth
-    invariant work.budget == budget, depth <= (greatest_depth else depth)
+    invariant work.budget == budget, may_try(game, greatest_depth, depth)
+    invariant work.saw_only_endings or depth == greatest_depth or depth > 0
+    invariant depth % round == 0 or depth == 1 or depth == greatest_depth or depth == Size.largest()
 
     // The advice in hand is always that of the last search that was finished.
     invariant if @can_vouch(work) and @bounds.hold_for(game, depth + @further) {
