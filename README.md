@@ -98,7 +98,7 @@ Depth 5, 92 moves tried: final
   Expect [1, 0, 0]
 ```
 
-A budget is any Int from 0 up. You can also pass a `greatest_depth`, and `prune` as you would to `advise`.
+A budget is any Int from 0 up. You can also pass a `greatest_depth`, a [`round`](#whole-rounds), and `prune` as you would to `advise`.
 
 | `DeepestAdvice` | |
 |-|-|
@@ -109,15 +109,40 @@ A budget is any Int from 0 up. You can also pass a `greatest_depth`, and `prune`
 
 | `stop` | |
 |-|-|
-| `:final` | No greater depth could change the move, line, scores or kingmakers. You're told so once the depth covers the longest way that the game could go, or sooner if all the longer ways are pruned. |
+| `:final` | No greater depth could change the move, line, scores or kingmakers. You're told so once a finished search covers the longest way that the game could go, or sooner if all the longer ways are pruned. |
 | `:greatest_depth` | It finished the greatest depth that you gave. |
-| `:out_of_budget` | It couldn't finish the next depth. |
+| `:out_of_budget` | It couldn't finish the next search. |
 
 A game that's over, or a greatest depth of 0, gets the advice for depth 0 on any budget. Otherwise, a budget that can't finish depth 1 fails with the `Problem` `:budget_too_small`. Twice the number of legal moves is always enough.
 
 It also fails as `advise` does, for a mistake at any depth that it tries, even the unfinished one. So your limits have to hold at all of them. The starting position's scores are exempt, unless the answer is for depth 0.
 
 **One budget reaches different depths** under different assumptions or tie rules, or without pruning. The promises that compare searches hold only at equal depths. On the same budget, turning pruning off can change the advice, and a ganged-up score can be above the selfish one.
+
+### Whole rounds
+Whoever moved last in a search tends to look best. So when a budget reaches a different depth on each turn, your expected score can jump about, and you can't tell whether you're gaining or losing. If you compare scores from turn to turn, give a `round`, which is usually the number of players. It then looks one round ahead, then two, and so on, and answers from the deepest whole round that it finished.
+
+```stet
+fn main() {
+  game = Sticks { left: 10, player: 0 }
+  for budget in [100, 300] {
+    by_move = lookahead.advise_within(game, budget, :selfish, :hurt(1))
+    by_round = lookahead.advise_within(game, budget, :selfish, :hurt(1), round: 3)
+    Console.print("Budget {budget}: depth {by_move.depth}, or {by_round.depth} in rounds of 3")
+  }
+}
+```
+```text
+Budget 100: depth 4, or 3 in rounds of 3
+Budget 300: depth 5, or 6 in rounds of 3
+```
+
+You get at least the depth that you would with no round, rounded down to whole rounds. It's often deeper, since the depths in between are skipped. Your limits still have to hold at every depth, though a bad estimate at a skipped one isn't noticed.
+
+A round is any Int from 1 up, and is 1 if you give none. It's just a count of moves, so it gives everyone equally many only if they move in rotation. `depth` and `greatest_depth` still count moves, and there are three ways to get a depth that isn't whole rounds:
+- **A budget that can't finish one round gets the advice for depth 1,** as `:out_of_budget`, so that you still have a move. That depth is always searched first, and counts toward the budget. So choose a round that your budget can finish.
+- A greatest depth inside a round cuts that round short, and is searched just as you gave it.
+- Final advice may come at any depth from which no greater one changes it. That can be past the end of the game, if the round is long.
 
 ## Limits and pruning
 `Limits` can give the `lowest` and `highest` score of any one player, and the `lowest_total` and `highest_total` of all of them. They have to hold wherever the search may stop, so they cover your estimates too.
@@ -141,7 +166,7 @@ The search recurses once for each move, and a line that overflows the stack is a
 
 That's with the 64 MiB stack of a native Stet program. Code that's called from another language, or runs in a browser, has far less.
 
-A budget doesn't protect the stack. In a game of forced moves, it reaches a depth of about the square root of twice the budget. So if your game can go on that long, give a `greatest_depth` too.
+A budget doesn't protect the stack. In a game of forced moves, it reaches a depth of about the square root of twice the budget times the round. In any game, the first round's search can go as deep as the round. So if your game can go on that long, give a `greatest_depth` too.
 
 ## What's proved
 The claims are on `advise` and `advise_within`, and in src/laws.stet. They're measured against the plain search in src/definition.stet, which is written in terms of your own assumption and tie rule.
@@ -161,12 +186,14 @@ At a fixed depth, for any game at all:
 - Advice never has a turn that's nobody's in its `line`, or final `scores` outside the limits.
 - `advise` ends, if your functions do.
 
-Under a budget:
+Under a budget, whatever the round:
 - The reported `moves_tried` is never above the budget, nor the depth above your greatest. That it counts every call of your `after` is only tested.
 - If the game keeps its word at the reported depth, the move, line, scores and kingmakers are those that `advise` gives for that depth.
 - Final advice is what `advise` gives at every greater depth at which the game keeps its word.
 - It says `:greatest_depth` only at that depth, and `:out_of_budget` only short of it, with the whole budget spent.
-- A request that isn't valid is refused, and never for its budget. A valid one can be refused only for its budget, if the game keeps its word at every depth that could be tried.
+- When it's out of budget, the depth is a whole number of rounds, or 1. That it's the deepest round that the budget could finish is only tested.
+- Unless the game is over or your greatest depth is 0, an answer's depth is at least 1. If the game keeps its word at that depth, the advice has a move.
+- A request that isn't valid is refused, and never for its budget. A valid one can be refused only for its budget, if the game keeps its word at every depth that could be tried with no round.
 - `advise_within` ends, if your functions do.
 
 ### Where the proofs stop
@@ -179,8 +206,9 @@ Under a budget:
 - Which `Problem` a mistake gets, and its words.
 - How much is pruned, and `positions_scored`. The ranges that pruning goes by are compared with the true ones in a small world (lookahead.tests). The work is compared with a plain search's and textbook alpha-beta's, and with recorded counts for each kind of assumption and tie rule (tests/work.tests).
 - How long a line can be, and that a long one is quick (test/long_lines.sh).
-- That `moves_tried` is true, and that a budget gets as deep as deepening by hand would. test/moves_tried.sh counts the calls from the game's side.
+- That `moves_tried` is true, and that a budget gets as deep as deepening by hand would, rounded down to whole rounds. test/moves_tried.sh counts the calls from the game's side.
 - That a larger budget never gives a smaller depth, which budgets are enough for depths 0 and 1, and that advice is final by the end of the game (tests/budget.tests and tests/random_budgets.tests).
+- That a round skips the depths in between, that a round of 1 skips none, and that no round makes a budget too small (the same files).
 - That under a budget, a game that breaks its word gets the failure or the advice that fixed depths give (the same files).
 
 Random games are also compared with a second plain search (tests/model.tests), under every kind of assumption and tie rule. Some have long lines, or the largest and smallest Ints as scores.

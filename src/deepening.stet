@@ -32,7 +32,7 @@ spec fn DeepestAdvice.stops_for_a_reason(self, budget: Int, greatest_depth: Size
   }
 }
 
-// Whether a large enough budget could have this depth searched.
+// Whether a large enough budget, with a round of 1, could have this depth searched.
 spec fn may_try<G: Game>(game: G, greatest_depth: Size?, depth: Int) -> Bool {
   if stops_at(game, greatest_depth else 1) {
     depth == 0
