@@ -169,7 +169,7 @@ That's with the 64 MiB stack of a native Stet program. Code that's called from a
 A budget doesn't protect the stack. In a game of forced moves, it reaches a depth of about the square root of twice the budget times the round. In any game, the first round's search can go as deep as the round. So if your game can go on that long, give a `greatest_depth` too.
 
 ## What's proved
-The claims are on `advise` and `advise_within`, and in src/laws.stet. They're measured against the plain search in src/definition.stet, which is written in terms of your own assumption and tie rule.
+The claims are on `advise` and `advise_within`, and in src/laws.stet. They compare the advice with that of a plain, unpruned search (src/definition.stet), under the same assumption and tie rule.
 
 A game *keeps its word* if every turn within the depth is a real player's, and every position where the search could stop has one score for each player, within the limits. A request is *valid* if it names only real players, puts nobody in two teams, and under `:mixed` has one stance for each player.
 
@@ -187,28 +187,33 @@ At a fixed depth, for any game at all:
 - `advise` ends, if your functions do.
 
 Under a budget, whatever the round:
-- The reported `moves_tried` is never above the budget, nor the depth above your greatest. That it counts every call of your `after` is only tested.
 - If the game keeps its word at the reported depth, the move, line, scores and kingmakers are those that `advise` gives for that depth.
-- Final advice is what `advise` gives at every greater depth at which the game keeps its word.
-- It says `:greatest_depth` only at that depth, and `:out_of_budget` only short of it, with the whole budget spent.
-- When it's out of budget, the depth is a whole number of rounds, or 1. That it's the deepest round that the budget could finish is only tested.
+- If the advice is final, they're also what `advise` gives at every greater depth at which the game keeps its word.
+- The reported `moves_tried` is never above the budget, nor the depth above your greatest.
+- It says `:greatest_depth` only at that depth.
+- It says `:out_of_budget` only short of your greatest depth, with `moves_tried` equal to the budget. The depth is then a whole number of rounds, or 1.
 - Unless the game is over or your greatest depth is 0, an answer's depth is at least 1. If the game keeps its word at that depth, the advice has a move.
-- A request that isn't valid is refused, and never for its budget. A valid one can be refused only for its budget, if the game keeps its word at every depth that could be tried with no round.
+- A request that isn't valid is refused, and never with `:budget_too_small`.
+- If the game keeps its word at every depth from 1 to your greatest, a valid request can fail only with `:budget_too_small`. Where the game is over or your greatest depth is 0, only depth 0 matters.
 - `advise_within` ends, if your functions do.
+
+**How far a budget gets you, and what's counted against it, are only tested.** So these rules aren't proved (tests/budget.tests, tests/random_budgets.tests and test/moves_tried.sh):
+- `moves_tried` is the true number of calls of your `after`.
+- Twice the number of legal moves is enough for an answer, whatever the round, and depth 0 needs no budget.
+- The answer is from the deepest round that the budget can pay for, and the depths in between are skipped. A round of 1 skips none.
+- That's at least as deep as asking for depths 1, 2, 3 and so on would get with as many moves tried, rounded down to whole rounds. A larger budget never gives a smaller depth.
+- The advice is final once a finished search covers the longest way that the game could go.
 
 ### Where the proofs stop
 - They don't rule out a panic, whether from your functions, a full stack or a lack of memory. Indexes and sums that aren't proved are checked at run time.
 - They take it that your game's functions return, and give the same answer whenever they're asked.
-- They're made for a stand-in game and `:ranked_by` function, and for the games in demo/ and bench/. Stet doesn't vouch for them on your own types and functions, unless you claim them in your own code and prove that.
+- Stet checked them with a stand-in for your game and your `:ranked_by` function, and with the games in demo/ and bench/. It doesn't vouch for them on your own types and functions, unless you claim them in your own code and prove that.
 
-### What's only tested
+### What else is only tested
 - A pruned search refuses every bad turn or score that it meets off the line. That's checked at run time, and tests/mistakes.tests plants such mistakes in random games.
 - Which `Problem` a mistake gets, and its words.
-- How much is pruned, and `positions_scored`. The ranges that pruning goes by are compared with the true ones in a small world (lookahead.tests). The work is compared with a plain search's and textbook alpha-beta's, and with recorded counts for each kind of assumption and tie rule (tests/work.tests).
+- How much is pruned, and `positions_scored`. The ranges that pruning goes by are compared with the true ones in a small world (lookahead.tests). The work is compared with a plain search's, with that of alpha-beta run at each step of the line to find its ties, and with recorded counts for each kind of assumption and tie rule (tests/work.tests).
 - How long a line can be, and that a long one is quick (test/long_lines.sh).
-- That `moves_tried` is true, and that a budget gets as deep as deepening by hand would, rounded down to whole rounds. test/moves_tried.sh counts the calls from the game's side.
-- That a larger budget never gives a smaller depth, which budgets are enough for depths 0 and 1, and that advice is final by the end of the game (tests/budget.tests and tests/random_budgets.tests).
-- That a round skips the depths in between, that a round of 1 skips none, and that no round makes a budget too small (the same files).
-- That under a budget, a game that breaks its word gets the failure or the advice that fixed depths give (the same files).
+- That under a budget, a game that breaks its word gets the failure or the advice that fixed depths give (tests/budget.tests and tests/random_budgets.tests).
 
 Random games are also compared with a second plain search (tests/model.tests), under every kind of assumption and tie rule. Some have long lines, or the largest and smallest Ints as scores.
