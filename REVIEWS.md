@@ -20,3 +20,25 @@ README.md or NOTES.md names each of these, so none counts as a bug, but each cou
 6. **A round can hide a bad estimate.** In a game of three forced moves, with scores limited to 0 through 9, an estimate of [99, 0, 0] after the second is a failure with no round, and isn't noticed with a round of 3.
 
 Also, README.md says that a gang is pruned "as in alpha-beta", but ties cost more, since they're searched for kingmakers. With four players, eight moves a turn, all scores 0 and a depth of 9, it scored 2.4 million positions where alpha-beta scores 263,000. Under `:hurt(1)` it pruned nothing, and scored 151 million.
+
+## 2027-01-09, of 4f3c724
+**No bug found.** The code is the same as in the review above, so I looked where that one didn't. Its six questions are still open.
+
+### What I tried
+- 24 whole games of Reversi for three and four players, with passes, under every kind of assumption and tie rule. On each of 1,311 turns I replayed the line and each kingmaker's alternatives, compared a round with no round and with a fixed depth, and tried the exact budget for that depth and one move less.
+- 3,000 random games in 18 forms each, with the scores stretched and shifted to both ends of Int and across 2^53, and with three kinds of limits. The form never changed a fixed depth's advice. Builds for JavaScript, Wasm and Python gave the same answers and counts as the native one.
+- `stet release` of the package and of a caller, `stet prove deps`, and a caller's own claims about its own game. All passed.
+- An estimate that's itself a search, even one that runs out of budget, and a search that's stopped by a CPU limit. 100,000 requests that ran out of budget or failed midway, with Maps in the positions and Texts in the moves, took no more memory than 1,000.
+- Long lines under teams, other tie rules and a budget, in tasks, and with large arrays as moves. README.md's figures for a small position and for 361 Ints in an array hold, and the time stays under a second.
+
+### For the owner to decide
+None of these breaks a stated rule, but each could hurt a user. The worst is first, and the numbers go on from the list above.
+
+7. **In Wasm, the stack holds a line of only about 700 moves.** README.md says "far less" than native, with no figure. Take a game in which each player in turn can walk on, for one more point each, or end it at [0, 0, 0], and whose position is just an Int and a Bool. Built as Wasm and run in node, a budget of 2 million with no round aborts with no move, and so does 500,000 with a round of 3. The same game reaches about 1,700 moves in JavaScript, 12,500 from Python and 106,000 natively, so a caller's native tests won't show it. This is question 1 again, on ordinary rounds.
+8. **A position that's reached in two ways is searched twice,** and README.md doesn't say so. Its own Sticks, with ties that hurt player 1 and a depth of the number of sticks, takes 0.1 s for 30 sticks, 13 s for 40, and 135 s for 45. That last game has at most 138 different positions, and 2 billion were scored. I don't count it as a bug, since SPEC.md asks only for pruning and a `Game` needn't be comparable. Should a game be able to give a key, or README.md warn of it?
+9. **A player can be advised against themselves.** NOTES.md allows both of these:
+   - Player 0 can end the game at [9, 0, 0] or [0, 5, 5]. Writing "everyone is hostile to player 0" as `:mixed(List.filled(3, Stance.hostile_to(0)))` advises [0, 5, 5], with no failure and no kingmaker. Should hostility to oneself be a `Problem`?
+   - Player 0 can end it at [9, 0, 0] or [0, 0, 9]. With `:teams([[0, 2]])` and `:hurt(0)`, which a cautious player 0 might declare about the others, the advice is [0, 0, 9]. That step is at least reported as a kingmaker.
+10. **The largest Int is a panic as a depth,** though it's a fine budget or round. Five sticks with a `depth` or `greatest_depth` of 2^63 - 1, read at run time to mean "to the end", stops the caller with "not a valid Size". 2^56 answers. The signatures and NOTES.md give that limit, but README.md doesn't.
+
+Also, a round steadies the expected score only a little in Reversi. Over 20 three-player games of random moves, on a budget of 100,000, player 0's expected share of the discs moved by 6.2 points a turn with no round, and by 5.2 with a round of 3. The mean depth fell from 4.7 to 3.9.
