@@ -55,9 +55,10 @@ pub fn advise_within<G: Game>(
 ) -> DeepestAdvice<G.Move> fails Problem {
   spec is_valid = is_valid_request(game, assumption, ties)
 
-  // The count stays within the budget, and it never gives up while any of that is left.
+  // The count stays within the budget, and it never gives up while any of that is left. The depth
+  // stays within the greatest, which is 240 if none is given.
   claim if succeeds {
-    result.moves_tried <= budget and result.stops_for_a_reason(budget, greatest_depth)
+    result.moves_tried <= budget and result.stops_for_a_reason(budget, greatest_depth else 240)
   }
 
   // Running out of budget never leaves a round half searched, unless it finished none at all.

@@ -73,3 +73,37 @@ test "a game of 240 moves is seen to its end, and a longer one only with a great
   allowed = deepest(Walk { length: 241 }, 2_000_000, greatest_depth: 5000)
   expect allowed.stop == :final and allowed.depth == 241
 }
+
+// A walk that panics if it's taken past 240 steps. The bits of `exits` say where it can be left.
+data Cliff { exits: u64, steps: Int = 0, has_left: Bool = false }
+
+Cliff is Game {
+  fn moves(self) -> List<Int> {
+    if @has_left { return [] }
+    if (@exits >> (@steps % 64)) & 1 == 1 { [0, 1] } else { [0] }
+  }
+
+  fn after(self, move: Int) -> Cliff {
+    if @steps == 240 { panic("it looked more than 240 moves ahead") }
+    Cliff { ..self, steps: @steps + 1, has_left: move == 1 }
+  }
+
+  fn turn(self) -> Player { @steps % 3 }
+  fn scores(self) -> List<Int> {
+    List.filled(3, if @has_left { 0 } else { @steps })
+  }
+}
+
+// Twice the legal moves are always enough for an answer.
+type EnoughBudget = Int where it >= 4
+
+test "no budget or round tries a move past 240, even in a search that it doesn't finish" (
+  exits: u64,
+  budget: EnoughBudget,
+  round: Round,
+  prune: Bool,
+) {
+  game = Cliff { exits }
+  answer = advise_within(game, budget, :selfish, :first_listed, prune, round: round)
+  expect answer == advise_within(game, budget, :selfish, :first_listed, prune, 240, round)
+}
