@@ -15,10 +15,11 @@
 9. It never tries more moves than my budget, and reports truly how many it tried.
 10. Under a budget, whatever the round, my move, line, scores and kingmakers are exactly those that I'd get by asking for the reported depth.
 11. If my game keeps its limits and I'm told that the advice is final, every greater depth gives that same advice.
-12. A budget gets me at least as deep as asking for depths 1, 2, 3 and so on would with that many moves tried in all, rounded down to whole rounds, and a larger budget never gives a smaller depth.
+12. Up to the greatest depth, a budget gets me at least as deep as asking for depths 1, 2, 3 and so on would with that many moves tried in all, rounded down to whole rounds, and a larger budget never gives a smaller depth.
 13. Under a budget, it stops and says that the advice is final once a finished search covers the longest way that my game could go, if not sooner.
 14. When it's out of budget, it answers from the deepest whole round that it finished, or from depth 1 if it finished none. A greatest depth inside a round is searched, and answered from, just as I gave it.
 15. With no round, or a round of 1, every answer is that of deepening one move at a time, including the moves tried.
+16. Unless I give a greatest depth, no budget or round makes it look more than 240 moves ahead, and the answer is just what I'd get by giving 240. A greatest depth or a fixed depth that I do give is honored, however large.
 
 ## Other rules
 - Only the indifferent players on the expected line are reported, though a tie in a branch that isn't played can sway the advice too.
@@ -26,7 +27,7 @@
 - A team wants the highest sum of its members' scores, even if one member pays for it.
 - A gang wants only the lowest score for its victim, whatever that costs its members.
 - The user's limits are trusted, so wrong ones can give wrong advice with no failure, if the scores that break them are pruned. Only `prune: false` is sure to notice.
-- A line can be as long as the stack allows (README.md has figures). A longer one is a panic and not a `Problem`, whether it comes of a depth, a budget or a round.
+- A line can be as long as the stack allows (README.md has figures). A longer one is a panic and not a `Problem`, so a fixed depth or a greatest depth is at my own risk. Very large positions can fill a small stack even within 240 moves.
 - There can be any number of players, but setting up a request takes time that grows with its square: under 0.1 s for 10,000 players, and 2 to 7 s for 100,000.
 - Games of one or two players are accepted too. The number of players is the number of scores at the starting position.
 - The starting position's scores needn't be within the limits, unless the search stops there.

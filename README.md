@@ -100,6 +100,8 @@ Depth 5, 92 moves tried: final
 
 A budget is any Int from 0 up. You can also pass a `greatest_depth`, a [`round`](#whole-rounds), and `prune` as you would to `advise`.
 
+**If you give no `greatest_depth`, it's 240,** on every build, since no search can tell how much stack you have. The answer is just what you'd get by giving 240, so its `stop` says if that's what ended it. To go deeper, give your own, as in `greatest_depth: 5_000`. That's honored however large it is, so check that [a line that long](#long-lines) fits your stack.
+
 | `DeepestAdvice` | |
 |-|-|
 | `advice` | Just what `advise` gives for that depth, so its `positions_scored` leaves out the other depths. |
@@ -110,7 +112,7 @@ A budget is any Int from 0 up. You can also pass a `greatest_depth`, a [`round`]
 | `stop` | |
 |-|-|
 | `:final` | No greater depth could change the move, line, scores or kingmakers. You're told so once a finished search covers the longest way that the game could go, or sooner if all the longer ways are pruned. |
-| `:greatest_depth` | It finished the greatest depth that you gave. |
+| `:greatest_depth` | It finished the greatest depth, which is 240 unless you gave another. |
 | `:out_of_budget` | It couldn't finish the next search. |
 
 A game that's over, or a greatest depth of 0, gets the advice for depth 0 on any budget. Otherwise, a budget that can't finish depth 1 fails with the `Problem` `:budget_too_small`. Twice the number of legal moves is always enough.
@@ -166,7 +168,7 @@ The search recurses once for each move, and a line that overflows the stack is a
 
 That's with the 64 MiB stack of a native Stet program. Code that's called from another language, or runs in a browser, has far less.
 
-A budget doesn't protect the stack. In a game of forced moves, it reaches a depth of about the square root of twice the budget times the round. In any game, the first round's search can go as deep as the round. So if your game can go on that long, give a `greatest_depth` too.
+Under a budget, only the greatest depth protects the stack. In a game of forced moves, a budget can pay for a depth of about the square root of twice the budget times the round. In any game, the first round's search can go as deep as the round.
 
 ## What's proved
 The claims are on `advise` and `advise_within`, and in src/laws.stet. They compare the advice with that of a plain, unpruned search (src/definition.stet), under the same assumption and tie rule.
@@ -186,10 +188,11 @@ At a fixed depth, for any game at all:
 - Advice never has a turn that's nobody's in its `line`, or final `scores` outside the limits.
 - `advise` ends, if your functions do.
 
-Under a budget, whatever the round:
+Under a budget, whatever the round, and with 240 as your greatest depth if you gave none:
 - If the game keeps its word at the reported depth, the move, line, scores and kingmakers are those that `advise` gives for that depth.
 - If the advice is final, they're also what `advise` gives at every greater depth at which the game keeps its word.
 - The reported `moves_tried` is never above the budget, nor the depth above your greatest.
+- If a greatest depth of 240 gets an answer, giving none gets that very same one.
 - It says `:greatest_depth` only at that depth.
 - It says `:out_of_budget` only short of your greatest depth, with `moves_tried` equal to the budget. The depth is then a whole number of rounds, or 1.
 - Unless the game is over or your greatest depth is 0, an answer's depth is at least 1. If the game keeps its word at that depth, the advice has a move.
@@ -197,12 +200,13 @@ Under a budget, whatever the round:
 - If the game keeps its word at every depth from 1 to your greatest, a valid request can fail only with `:budget_too_small`. Where the game is over or your greatest depth is 0, only depth 0 matters.
 - `advise_within` ends, if your functions do.
 
-**How far a budget gets you, and what's counted against it, are only tested.** So these rules aren't proved (tests/budget.tests, tests/random_budgets.tests and test/moves_tried.sh):
+**How far a budget gets you, and what's counted against it, are only tested.** So these rules aren't proved (tests/budget.tests, tests/random_budgets.tests, tests/long_games.tests and test/moves_tried.sh):
 - `moves_tried` is the true number of calls of your `after`.
 - Twice the number of legal moves is enough for an answer, whatever the round, and depth 0 needs no budget.
 - The answer is from the deepest round that the budget can pay for, and the depths in between are skipped. A round of 1 skips none.
 - That's at least as deep as asking for depths 1, 2, 3 and so on would get with as many moves tried, rounded down to whole rounds. A larger budget never gives a smaller depth.
 - The advice is final once a finished search covers the longest way that the game could go.
+- With no greatest depth, even a search that isn't finished tries no move past 240.
 
 ### Where the proofs stop
 - They don't rule out a panic, whether from your functions, a full stack or a lack of memory. Indexes and sums that aren't proved are checked at run time.

@@ -5,11 +5,14 @@ part of lookahead
 // How many moves further each search looks than the one before.
 pub type Round = Int where it >= 1
 
+// A budget goes no deeper than this by itself, since no search can tell how much stack it has.
+const default_greatest_depth = 240
+
 // Why no greater depth was searched. If several apply, it's the first of them.
 pub type Stop =
   // No greater depth could change the move, the line, the scores or the kingmakers.
   | final
-  // It finished the greatest depth that you gave.
+  // It finished the greatest depth, which is 240 unless you gave another.
   | greatest_depth
   // It couldn't finish the next search.
   | out_of_budget
@@ -24,8 +27,8 @@ pub data DeepestAdvice<Move: Owned> {
 }
 
 // Whether it kept to the greatest depth, and gave up only on reaching that or spending the budget.
-spec fn DeepestAdvice.stops_for_a_reason(self, budget: Int, greatest_depth: Size?) -> Bool {
-  @depth <= (greatest_depth else @depth) and match @stop {
+spec fn DeepestAdvice.stops_for_a_reason(self, budget: Int, greatest_depth: Int) -> Bool {
+  @depth <= greatest_depth and match @stop {
     :final => true
     :greatest_depth => @depth == greatest_depth
     :out_of_budget => @depth != greatest_depth and @moves_tried == budget
@@ -33,17 +36,15 @@ spec fn DeepestAdvice.stops_for_a_reason(self, budget: Int, greatest_depth: Size
 }
 
 // Whether a large enough budget, with a round of 1, could have this depth searched.
-spec fn may_try<G: Game>(game: G, greatest_depth: Size?, depth: Int) -> Bool {
-  if stops_at(game, greatest_depth else 1) {
-    depth == 0
-  } else {
-    1 <= depth <= (greatest_depth else depth)
-  }
+spec fn may_try<G: Game>(game: G, greatest_depth: Int, depth: Int) -> Bool {
+  if stops_at(game, greatest_depth) { depth == 0 } else { 1 <= depth <= greatest_depth }
 }
 
 // Looks one round ahead, then two, and so on, and answers from the deepest search that it finished.
 // It tries at most `budget` moves in all. If that's too few to finish a round, it answers from
 // depth 1, and if it's too few even for that, it fails.
+//
+// If you give no `greatest_depth`, it's 240. Give a larger one if your stack has room for it.
 pub fn advise_within<G: Game>(
   game: G,
   budget: Budget,
@@ -54,11 +55,12 @@ pub fn advise_within<G: Game>(
   round: Round = 1,
 ) -> DeepestAdvice<G.Move> fails Problem {
   spec is_valid = is_valid_request(game, assumption, ties)
+  spec allowed = greatest_depth else 240
 
   // The count stays within the budget, and it never gives up while any of that is left. The depth
   // stays within the greatest, which is 240 if none is given.
   claim if succeeds {
-    result.moves_tried <= budget and result.stops_for_a_reason(budget, greatest_depth else 240)
+    result.moves_tried <= budget and result.stops_for_a_reason(budget, allowed)
   }
 
   // Running out of budget never leaves a round half searched, unless it finished none at all.
@@ -88,7 +90,7 @@ pub fn advise_within<G: Game>(
 
   // A valid request is refused only for want of budget.
   spec keeps_word = every depth: Size {
-    if may_try(game, greatest_depth, depth) { keeps_its_word(game, depth) }
+    if may_try(game, allowed, depth) { keeps_its_word(game, depth) }
   }
 
   claim if is_valid and keeps_word { succeeds or fails :budget_too_small(_) }
@@ -96,7 +98,7 @@ pub fn advise_within<G: Game>(
   claim terminates
 
   proof if keeps_word {
-    first: Size = if may_try(game, greatest_depth, 0) { 0 } else { 1 }
+    first: Size = if may_try(game, allowed, 0) { 0 } else { 1 }
     kept_limits_can_be_met(game, first, game.limits(), game.scores().size)
   }
 
@@ -105,7 +107,8 @@ pub fn advise_within<G: Game>(
     search.bounds.hold_for(game, depth) == keeps_its_word(game, depth)
   }
 
-  answer = search.deepen(game, budget, greatest_depth, round)
+  greatest = greatest_depth else default_greatest_depth
+  answer = search.deepen(game, budget, greatest, round)
 
   // No code reads `further`, so each value of it gives this same answer.
   prove every further: Size {
@@ -115,8 +118,7 @@ pub fn advise_within<G: Game>(
   } by {
     bounds_hold(search.bounds, game.limits(), game, answer.depth + further)
     deeper = Search { ..search, further }
-    prove deeper.deepen(game, budget, greatest_depth, round) returns same
-      and identical(same, answer)
+    prove deeper.deepen(game, budget, greatest, round) returns same and identical(same, answer)
   }
 
   answer
@@ -126,7 +128,7 @@ fn Search.deepen<G: Game>(
   self,
   game: G,
   budget: Budget,
-  greatest_depth: Size?,
+  greatest_depth: Size,
   round: Round,
 ) -> DeepestAdvice<G.Move> fails Problem {
   claim if succeeds {
@@ -161,7 +163,7 @@ fn Search.deepen<G: Game>(
     decreases Int.max_value() - depth
     invariant work.budget == budget, may_try(game, greatest_depth, depth)
     invariant work.saw_only_endings or depth == greatest_depth or depth > 0
-    invariant depth % round == 0 or depth == 1 or depth == greatest_depth or depth == Size.largest()
+    invariant depth % round == 0 or depth == 1 or depth == greatest_depth
 
     // The advice in hand is always that of the last search that was finished.
     invariant if @can_vouch(work) and @bounds.hold_for(game, depth + @further) {
@@ -182,8 +184,8 @@ fn Search.deepen<G: Game>(
 }
 
 // The end of the round that the next move is in, unless the greatest depth cuts that round short.
-fn next_depth(depth: Size, round: Round, greatest_depth: Size?) -> Size {
+fn next_depth(depth: Size, round: Round, greatest_depth: Size) -> Size {
   // A round can be longer than the largest depth, which is already more than any line could fill.
   end_of_round = (depth + 1).round_up(min(round, Size.largest()))
-  min(end_of_round, greatest_depth else end_of_round)
+  min(end_of_round, greatest_depth)
 }

@@ -183,3 +183,19 @@ pub proof fn a_gang_never_helps<G: Game>(
     gang_is_worst(gang.bounds, gang_ties, selfish_ties, victim, game, depth)
   }
 }
+
+// Giving no greatest depth is the same as giving 240, down to the reason for stopping and the moves
+// tried.
+pub proof fn no_greatest_depth_means_240<G: Game>(
+  game: G,
+  budget: Budget,
+  assumption: Assumption,
+  ties: Ties,
+  prune: Bool,
+  round: Round,
+) {
+  claim if advise_within(game, budget, assumption, ties, prune, 240, round) returns given {
+    advise_within(game, budget, assumption, ties, prune, none, round) returns same
+      and identical(same, given)
+  }
+}

@@ -169,8 +169,13 @@ Treadmill is Game {
   fn scores(self) -> List<Int> { [0, 0, 0] }
 }
 
+fn treadmill(budget: Budget, round: Round = 1) -> DeepestAdvice<Int> {
+  game = Treadmill { player: 0 }
+  advise_within(game, budget, :selfish, :first_listed, greatest_depth: 1_000_000, round: round)
+}
+
 test "forced moves count, so a game that never ends runs out of budget" {
-  answer = advise_within(Treadmill { player: 0 }, 1_000_000, :selfish, :first_listed)
+  answer = treadmill(1_000_000)
   expect answer.stop == :out_of_budget and answer.moves_tried == 1_000_000
   expect answer.depth >= 1413 and answer.advice.line.size == answer.depth
 }
@@ -195,7 +200,8 @@ test "a greatest depth cuts a round short" {
 
 test "a round can be longer than the game" {
   round = each(3, 1000, 1 << 56, Int.max_value())
-  DeepestAdvice { advice, depth, stop, .. } = sticks(5, 10_000, round: round)
+  greatest_depth: Size? = each(none, 1 << 56)
+  DeepestAdvice { advice, depth, stop, .. } = sticks(5, 10_000, greatest_depth, round)
   expect stop == :final and advice == advise(Sticks { left: 5 }, depth, :selfish, :hurt(1))
   expect moves_of(advice) == [1, 1, 1, 2] and advice.scores == [1, 0, 0]
   expect advice.kingmakers.map(found => (found.player, found.step)) == [(1, 1)]
@@ -220,7 +226,7 @@ test "depth 0 needs no budget, whatever the round" {
 }
 
 test "rounds get further in a game that never ends" {
-  answer = advise_within(Treadmill { player: 0 }, 1_000_000, :selfish, :first_listed, round: 3)
+  answer = treadmill(1_000_000, round: 3)
   expect answer.stop == :out_of_budget and answer.moves_tried == 1_000_000
   expect answer.depth >= 2445 and answer.depth % 3 == 0 and answer.advice.line.size == answer.depth
 }
