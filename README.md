@@ -160,13 +160,15 @@ In the benchmark, which has four players, eight moves a turn and a depth of 8, a
 ## Long lines
 The search recurses once for each move, and a line that overflows the stack is a panic. Each move takes about 600 bytes, plus at least one copy of the position. An array counts in full, and a List hardly at all, so keep a large board in a List.
 
-| The position holds | Tested to | Overflows at about |
-|-|-:|-:|
-| A List of 361 Ints | 50,000 moves | 110,000 |
-| An array of 361 Ints | 10,000 | 19,000 |
-| An array of 3,610 Ints | 1,000 | 2,200 |
+These are about the longest lines that fit, in moves. In brackets is how far the tests go.
 
-That's with the 64 MiB stack of a native Stet program. Code that's called from another language, or runs in a browser, has far less.
+| The position holds | Native | WebAssembly | JavaScript |
+|-|-:|-:|-:|
+| A List of 361 Ints | 110,000 (50,000) | 730 (500) | 1,580 (1,000) |
+| An array of 361 Ints | 19,000 (10,000) | 740 (500) | 1,580 (1,000) |
+| An array of 3,610 Ints | 2,200 (1,000) | 265 (240) | 1,580 (1,000) |
+
+A native Stet program has 64 MiB of stack, and code that's called from another language has far less. WebAssembly and JavaScript were measured in node 22 with its default stack, and a browser or a worker may have less still. Leave a margin, since the figures vary with the game: a position of just a few Ints reached 670 in WebAssembly. An array much larger than the last one overflows there even within 240 moves.
 
 Under a budget, only the greatest depth protects the stack. In a game of forced moves, a budget can pay for a depth of about the square root of twice the budget times the round. In any game, the first round's search can go as deep as the round.
 
@@ -217,7 +219,7 @@ Under a budget, whatever the round, and with 240 as your greatest depth if you g
 - A pruned search refuses every bad turn or score that it meets off the line. That's checked at run time, and tests/mistakes.tests plants such mistakes in random games.
 - Which `Problem` a mistake gets, and its words.
 - How much is pruned, and `positions_scored`. The ranges that pruning goes by are compared with the true ones in a small world (lookahead.tests). The work is compared with a plain search's, with that of alpha-beta run at each step of the line to find its ties, and with recorded counts for each kind of assumption and tie rule (tests/work.tests).
-- How long a line can be, and that a long one is quick (test/long_lines.sh).
+- How long a line can be, and that a long one is quick (test/long_lines.sh and test/small_stacks.sh, which needs node).
 - That under a budget, a game that breaks its word gets the failure or the advice that fixed depths give (tests/budget.tests and tests/random_budgets.tests).
 
 Random games are also compared with a second plain search (tests/model.tests), under every kind of assumption and tie rule. Some have long lines, or the largest and smallest Ints as scores.

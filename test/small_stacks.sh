@@ -4,32 +4,51 @@
 set -e
 mkdir -p tmp
 cat > tmp/small_stacks.stet <<'END_STET'
-import lookahead { Budget, Game, Player, Round }
+import lookahead { Budget, Game, Player, Problem, Round }
 
 // Each player in turn can walk on, for one more point each, or end the game with nothing.
-data Walk { steps: Int = 0, has_left: Bool = false }
+data Walk<Board: Owned + Copy> { board: Board, steps: Int = 0, has_left: Bool = false }
 
-Walk is Game {
+Walk<Board: Owned + Copy> is Game {
   fn moves(self) -> List<Int> { if @has_left { [] } else { [0, 1] } }
-  fn after(self, move: Int) -> Walk { Walk { steps: @steps + 1, has_left: move == 1 } }
   fn turn(self) -> Player { @steps % 3 }
   fn scores(self) -> List<Int> { List.filled(3, if @has_left { 0 } else { @steps }) }
+
+  fn after(self, move: Int) -> Walk<Board> {
+    Walk { ..copy self, steps: @steps + 1, has_left: move == 1 }
+  }
 }
 
-export fn spend(budget: Budget, round: Round) -> Text fails lookahead.Problem {
-  answer = lookahead.advise_within(Walk {}, budget, :selfish, :first_listed, round: round)
+export fn spend(budget: Budget, round: Round) -> Text fails Problem {
+  answer = lookahead.advise_within(Walk { board: 0 }, budget, :selfish, :first_listed, round: round)
   "{answer.stop.name} {answer.depth} {answer.advice.scores} {answer.moves_tried}"
 }
+
+fn line_length<Board: Owned + Copy>(board: Board, depth: Size) -> Int fails Problem {
+  lookahead.advise(Walk { board }, depth, :selfish, :first_listed).line.size
+}
+
+export fn with_list(depth: Size) -> Int fails Problem { line_length(List.filled(361, 0), depth) }
+export fn with_array(depth: Size) -> Int fails Problem { line_length([0; 361], depth) }
+export fn with_large_array(depth: Size) -> Int fails Problem { line_length([0; 3610], depth) }
 END_STET
 
-for target in wasm js; do
-  stet build tmp/small_stacks.stet --lib $target -o tmp/small_stacks_$target
+# Takes the target, and the lines that README.md promises there: most, and with the large array.
+try() {
+  stet build tmp/small_stacks.stet --lib "$1" -o "tmp/small_stacks_$1"
   node --input-type=module <<END_JS
 import { equal } from "node:assert/strict";
-import { spend } from "./tmp/small_stacks_$target/index.js";
+import { spend, withArray, withLargeArray, withList } from "./tmp/small_stacks_$1/index.js";
+
+equal(withList($2), $2);
+equal(withArray($2), $2);
+equal(withLargeArray($3), $3);
 
 equal(spend(2_000_000, 1), "greatest_depth 240 [240, 240, 240] 115440");
 equal(spend(500_000, 3), "greatest_depth 240 [240, 240, 240] 38803");
 equal(spend(500_000, 7), "greatest_depth 240 [240, 240, 240] 17588");
 END_JS
-done
+}
+
+try wasm 500 240
+try js 1000 1000
