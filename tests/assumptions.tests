@@ -1,4 +1,4 @@
-import lookahead { Assumption, advise }
+import lookahead { Assumption, Stance, advise, advise_within }
 import ./trees { Tree, end, fork, moves_of }
 
 // Player 0 can take a safe 3, or offer player 1 a deal that's good for both of them.
@@ -60,4 +60,27 @@ test "each player has exactly one stance" {
 test "a repeated member counts once, and an empty team is ignored" {
   game = fork(0, [end([3, 0, 0]), end([0, 4, 0])])
   expect advise(game, 1, :teams([[], [0, 0, 1]]), :first_listed).move() == 1
+}
+
+// Player 0 ends the game, and the others never move.
+fn choice() -> Tree { fork(0, [end([9, 0, 0]), end([0, 5, 5])]) }
+
+test "a player who's hostile to themselves is refused, at any depth or budget" {
+  stances: List<Stance> = each(
+    List.filled(3, Stance.hostile_to(0)),
+    [Stance.selfish, Stance.hostile_to(1), Stance.hostile_to(2)].list(),
+  )
+
+  game = each(choice(), end([9, 0, 0]))
+  expect advise(game, each(1, 0), :mixed(stances), :first_listed) fails _
+  expect advise_within(game, each(1000, 0), :mixed(stances), :first_listed) fails _
+}
+
+test "players may be hostile to anyone else, even to each other" {
+  stances: List<Stance> = each(
+    [Stance.selfish, Stance.hostile_to(0), Stance.hostile_to(0)].list(),
+    [Stance.hostile_to(1), Stance.hostile_to(0), Stance.selfish].list(),
+  )
+
+  expect advise(choice(), 1, :mixed(stances), :first_listed).scores == [9, 0, 0]
 }
