@@ -33,7 +33,7 @@ fn check_player(player: Player, player_count: Size) fails Problem {
 }
 
 fn Assumption.stances(self, player_count: Size) -> List<Stance> fails Problem {
-  claim @fits(player_count) == (succeeds and victims_exist(result))
+  claim @fits(player_count) == (succeeds and victims_are_others(result))
   claim if succeeds {
     result.size == player_count and every player, stance in result {
       @victim_of(player) == if stance is :hostile_to(victim) { victim } else { none }
@@ -110,7 +110,7 @@ fn first_ally(stances: [Stance], player: Player) -> Player {
 }
 
 fn Aims.new(stances: [Stance]) -> Aims fails Problem {
-  claim succeeds == victims_exist(stances)
+  claim succeeds == victims_are_others(stances)
   claim if succeeds {
     result.side_of.size == stances.size and every player, stance in stances {
       (stance is :team(_) or result.side_of[player] == player)

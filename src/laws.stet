@@ -12,7 +12,7 @@ spec fn Assumption.fits(self, player_count: Int) -> Bool {
     :selfish => true
     :ganged_up(victim) => 0 <= victim < player_count
     :teams(teams) => teams_fit(teams, player_count)
-    :mixed(stances) => stances.size == player_count and victims_exist(stances)
+    :mixed(stances) => stances.size == player_count and victims_are_others(stances)
   }
 }
 
@@ -25,9 +25,10 @@ spec fn teams_fit(teams: [List<Player>], player_count: Int) -> Bool {
   }
 }
 
-spec fn victims_exist(stances: [Stance]) -> Bool {
-  every stance in stances {
-    if stance is :hostile_to(victim) { 0 <= victim < stances.size }
+// Whether each victim is a real player, and not the one who's hostile to them.
+spec fn victims_are_others(stances: [Stance]) -> Bool {
+  every player, stance in stances {
+    if stance is :hostile_to(victim) { 0 <= victim < stances.size and victim != player }
   }
 }
 
@@ -74,6 +75,32 @@ pub proof fn pruning_changes_nothing<G: Game>(
         and identical(pruned.kingmakers, unpruned.kingmakers)
     }
   }
+}
+
+// Only a valid request gets advice, and in one, a player is never worse off for scoring more while
+// everyone else scores the same.
+pub proof fn nobody_wants_to_lose<G: Game>(
+  game: G,
+  assumption: Assumption,
+  ties: Ties,
+  player: Player,
+  less: [Int],
+  more: [Int],
+) {
+  require is_valid_request(game, assumption, ties)
+  require 0 <= player < less.size, more.size == less.size, more[player] > less[player]
+  require every other in 0..less.size { other == player or more[other] == less[other] }
+
+  claim assumption.worth(player, more) >= assumption.worth(player, less)
+
+  one_score_changes(
+    assumption,
+    assumption.victim_of(player) else player,
+    player,
+    less,
+    more,
+    less.size,
+  )
 }
 
 // No move that a player passes over is better for their aim. If one is as good, the tie rule
