@@ -20,6 +20,7 @@
 14. When it's out of budget, it answers from the deepest whole round that it finished, or from depth 1 if it finished none. A greatest depth inside a round is searched, and answered from, just as I gave it.
 15. With no round, or a round of 1, every answer is that of deepening one move at a time, including the moves tried.
 16. Unless I give a greatest depth, no budget or round makes it look more than 240 moves ahead, and the answer is just what I'd get by giving 240. A greatest depth or a fixed depth that I do give is honored, however large.
+17. I never get advice for a request in which a player is hostile to themselves, at any depth or budget, even if the game is over.
 
 ## Other rules
 - Only the indifferent players on the expected line are reported, though a tie in a branch that isn't played can sway the advice too.
@@ -31,7 +32,6 @@
 - There can be any number of players, but setting up a request takes time that grows with its square: under 0.1 s for 10,000 players, and 2 to 7 s for 100,000.
 - Games of one or two players are accepted too. The number of players is the number of scores at the starting position.
 - The starting position's scores needn't be within the limits, unless the search stops there.
-- A player may be hostile to themselves or to their own team, and then plays to lose.
 - A player who's listed twice in the same team counts once, and an empty team is ignored.
 - `:help(p)` and `:hurt(p)` bind player p too, which only shows when p's aim isn't their own score.
 - A kingmaker is reported even if the tie rule settles the choice firmly, since it's their aim that's indifferent.

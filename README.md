@@ -57,6 +57,8 @@ demo/main.stet searches one game under three assumptions, and bench/main.stet ti
 | `:teams([[0, 2], [1, 3]])` | Each team wants the highest sum of its scores. Anyone who's left out is selfish. |
 | `:mixed([:team(1), :team(1), :hostile_to(0), :selfish])` | Each has their own stance. Hostility to a player in a team is hostility to the team. |
 
+A request in which a player is hostile to themselves is refused with `:hostile_to_self`, which names the lowest-numbered such player. To say that everyone else is hostile to player 0, write `:ganged_up(0)`.
+
 | `ties` | Of the moves that are equally good for them, every player picks |
 |-|-|
 | `:first_listed`, `:last_listed` | The first or the last in `moves()`. |
@@ -76,7 +78,7 @@ If the rule leaves a tie, the first of those moves is played.
 
 Kingmakers are only looked for on the line. A tie in a branch that isn't played can sway the advice too, so an empty list doesn't mean that the tie rule made no difference. To see whether it does, try another rule.
 
-`advise` fails with a `Problem` if it meets a player who doesn't exist, a player in two teams, the wrong number of stances or scores, scores outside the limits, or limits that nothing could meet.
+`advise` fails with a `Problem` if it meets a player who doesn't exist, a player in two teams, a player who's hostile to themselves, the wrong number of stances or scores, scores outside the limits, or limits that nothing could meet.
 
 ## A budget in place of a depth
 `advise_within` looks one move ahead, then two, and so on, and answers from the deepest search that it finished. Its budget counts *moves tried*: every call of your `after`, including forced moves, the hunt for kingmakers and the search that it didn't finish. No clock is read, so the same request always gets the same answer.
@@ -175,7 +177,7 @@ Under a budget, only the greatest depth protects the stack. In a game of forced 
 ## What's proved
 The claims are on `advise` and `advise_within`, and in src/laws.stet. They compare the advice with that of a plain, unpruned search (src/definition.stet), under the same assumption and tie rule.
 
-A game *keeps its word* if every turn within the depth is a real player's, and every position where the search could stop has one score for each player, within the limits. A request is *valid* if it names only real players, puts nobody in two teams, and under `:mixed` has one stance for each player.
+A game *keeps its word* if every turn within the depth is a real player's, and every position where the search could stop has one score for each player, within the limits. A request is *valid* if it names only real players, puts nobody in two teams, and under `:mixed` has one stance for each player and makes nobody hostile to themselves. In a valid request, no player's aim counts it as worse to score more while the others score the same.
 
 At a fixed depth, for any game that keeps its word:
 - A valid request is never refused.
@@ -217,7 +219,7 @@ Under a budget, whatever the round, and with 240 as your greatest depth if you g
 
 ### What else is only tested
 - A pruned search refuses every bad turn or score that it meets off the line. That's checked at run time, and tests/mistakes.tests plants such mistakes in random games.
-- Which `Problem` a mistake gets, and its words.
+- Which `Problem` a mistake gets, whom it names, and its words.
 - How much is pruned, and `positions_scored`. The ranges that pruning goes by are compared with the true ones in a small world (lookahead.tests). The work is compared with a plain search's, with that of alpha-beta run at each step of the line to find its ties, and with recorded counts for each kind of assumption and tie rule (tests/work.tests).
 - How long a line can be, and that a long one is quick (test/long_lines.sh and test/small_stacks.sh, which needs node).
 - That under a budget, a game that breaks its word gets the failure or the advice that fixed depths give (tests/budget.tests and tests/random_budgets.tests).

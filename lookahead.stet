@@ -55,6 +55,7 @@ pub fn Advice.move<Move: Owned + Copy>(self) -> Move? {
 pub type Problem =
   | no_such_player(Player)
   | in_two_teams(Player)
+  | hostile_to_self(Player)
   | wrong_stance_count(Int)
   | wrong_score_count(List<Int>)
   | outside_limits(List<Int>)
@@ -66,6 +67,7 @@ Problem is Shown {
     match self {
       :no_such_player(player) => "the game has no player {player}"
       :in_two_teams(player) => "player {player} is in two teams"
+      :hostile_to_self(player) => "player {player} is hostile to themselves"
       :wrong_stance_count(count) => "{count} stances aren't one for each player"
       :wrong_score_count(scores) => "the scores {scores} aren't one for each player"
       :outside_limits(scores) => "the scores {scores} are outside the game's limits"

@@ -16,7 +16,7 @@ pub type Stance =
   | selfish
   // Allied with every player who has the same team number.
   | team(Int)
-  // Wants only to lower this player's score, or their team's sum if they're in one.
+  // Wants only to lower this other player's score, or their team's sum if they're in one.
   | hostile_to(Player)
 
 // The players fall into sides, each of which is a team or a player who's in none. An aim is to
@@ -132,6 +132,7 @@ fn Aims.new(stances: [Stance]) -> Aims fails Problem {
   side_of = List.filled_by(stances.size, player => first_ally(stances, player))
   var aim_of = List<Aim>()
   for player, stance in stances {
+    if stance == :hostile_to(player) { fail :hostile_to_self(player) }
     subject = if stance is :hostile_to(victim) { victim } else { player }
     check_player(subject, stances.size)
     side = side_of[subject]

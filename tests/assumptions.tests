@@ -66,14 +66,26 @@ test "a repeated member counts once, and an empty team is ignored" {
 fn choice() -> Tree { fork(0, [end([9, 0, 0]), end([0, 5, 5])]) }
 
 test "a player who's hostile to themselves is refused, at any depth or budget" {
-  stances: List<Stance> = each(
-    List.filled(3, Stance.hostile_to(0)),
-    [Stance.selfish, Stance.hostile_to(1), Stance.hostile_to(2)].list(),
+  (stances, named) = each(
+    (List.filled(3, Stance.hostile_to(0)), 0),
+    ([Stance.selfish, Stance.hostile_to(1), Stance.hostile_to(2)].list(), 1),
   )
 
   game = each(choice(), end([9, 0, 0]))
-  expect advise(game, each(1, 0), :mixed(stances), :first_listed) fails _
-  expect advise_within(game, each(1000, 0), :mixed(stances), :first_listed) fails _
+  (depth, budget) = each((1, 1000), (0, 0))
+  expect advise(game, depth, :mixed(stances), :first_listed) fails :hostile_to_self(named)
+  expect advise_within(game, budget, :mixed(stances), :first_listed) fails :hostile_to_self(named)
+}
+
+test "the failure names the first such player, whatever the others' stances" {
+  stances =
+    List.filled_by(3, _ => each(Stance.selfish, Stance.team(0), Stance.hostile_to(each(0..3))))
+  first = [0, 1, 2].find_where(player => stances[player] == :hostile_to(player))
+  if first is some(named) {
+    expect advise(choice(), 1, :mixed(stances), :first_listed) fails :hostile_to_self(named)
+  } else {
+    expect advise(choice(), 1, :mixed(stances), :first_listed).move() is not none
+  }
 }
 
 test "players may be hostile to anyone else, even to each other" {

@@ -118,6 +118,7 @@ test "wrong limits give advice, or a failure that shows scores outside them" (se
 test "each problem says what's wrong" {
   expect "{Problem.no_such_player(3)}" == "the game has no player 3"
   expect "{Problem.in_two_teams(1)}" == "player 1 is in two teams"
+  expect "{Problem.hostile_to_self(1)}" == "player 1 is hostile to themselves"
   expect "{Problem.wrong_stance_count(2)}" == "2 stances aren't one for each player"
   expect "{Problem.wrong_score_count([1, 2])}" == "the scores [1, 2] aren't one for each player"
   expect "{Problem.outside_limits([9, 0])}" == "the scores [9, 0] are outside the game's limits"

@@ -55,11 +55,14 @@ fn with_some_left_out(edit rng: Rng, limits: Limits) -> Limits {
   declared
 }
 
-fn random_stance(edit rng: Rng, players: Int) -> Stance {
+fn random_stance(edit rng: Rng, player: Player, players: Int) -> Stance {
   match rng.below(3) {
     0 => :selfish
     1 => :team(rng.below(2))
-    else => :hostile_to(rng.below(players))
+    else => {
+      victim = rng.below(players)
+      if victim == player { :selfish } else { :hostile_to(victim) }
+    }
   }
 }
 
@@ -73,7 +76,7 @@ fn random_assumption(edit rng: Rng, players: Int) -> Assumption {
       if rng.below(3) == 0 { _ = teams.pop() }
       :teams(teams)
     }
-    else => :mixed(List.filled_by(players, _ => random_stance(edit rng, players)))
+    else => :mixed(List.filled_by(players, player => random_stance(edit rng, player, players)))
   }
 }
 
