@@ -56,6 +56,24 @@ test "the advice is final once the whole game is in view" {
   expect advice.kingmakers[0].alternatives == [Alternative { move: 2, scores: [0, 0, 1] }]
 }
 
+// The compiler would refuse a constant that didn't fit, so this is read at run time.
+fn largest_whole_number() -> Int { "9223372036854775807".to_int() else panic("it's an Int") }
+
+test "the largest whole number, as a depth, means to the end" {
+  advice = advise(Sticks { left: 5 }, largest_whole_number(), :selfish, :hurt(1))
+  expect moves_of(advice) == [1, 1, 1, 2] and advice.scores == [1, 0, 0]
+  expect advice.kingmakers.map(found => (found.player, found.step)) == [(1, 1)]
+}
+
+test "so it does as a greatest depth, even if the round is that large too" {
+  (game, largest) = (Sticks { left: 5 }, largest_whole_number())
+  advice = advise(game, 5, :selfish, :hurt(1))
+  by_move = advise_within(game, 10_000, :selfish, :hurt(1), greatest_depth: largest)
+  expect by_move == DeepestAdvice { advice, depth: 5, moves_tried: 92, stop: :final }
+  at_once = advise_within(game, 10_000, :selfish, :hurt(1), greatest_depth: largest, round: largest)
+  expect at_once.advice == advice and at_once.stop == :final
+}
+
 test "a trap is seen only from far enough ahead, whatever the starting scores" {
   game = Tree { ..trap([5, 2, 2], [5, 2, 2], [0, 4, 5]), estimate: each([0, 0, 0], [50, 2, 2]) }
   far = deepest(game, 1000)
