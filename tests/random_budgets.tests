@@ -174,3 +174,19 @@ test "final advice comes by the round that covers the game, and is the advice fo
     expect_its_depths_advice(trial, prune, answer)
   }
 }
+
+// This is the caller's idea of a depth, so it doesn't come from the package's types.
+type WholeNumber = Int where it >= 0
+
+test "every whole number is a depth or a greatest depth, and gets the advice for that far" (
+  seed: u64,
+  depth: WholeNumber,
+  round: Round,
+) {
+  var rng = random.new(seed)
+  Trial { tree, assumption, ties, .. } = random_trial(edit rng)
+  expected = forecast(tree, min(depth, height(tree)), assumption, ties)
+  expect forecast_of(advise(tree, depth, assumption, ties)) == expected
+  answer = advise_within(tree, ample, assumption, ties, greatest_depth: depth, round: round)
+  expect forecast_of(answer.advice) == expected and answer.depth <= depth
+}
