@@ -37,4 +37,4 @@
 - A kingmaker is reported even if the tie rule settles the choice firmly, since it's their aim that's indifferent.
 - If depth 1 meets a bad score or player before the budget runs out, that's the failure, and not that the budget is too small.
 - My limits have to hold at every depth, but a bad estimate at a depth that a round skips isn't noticed. Depth 1 is never skipped.
-- Final advice is reported at the depth that was searched, which a long round can put far past the end of the game. No depth is above 2^56, so a longer round is searched, and reported, at that depth.
+- Final advice is reported at the depth that was searched, which a long round can put far past the end of the game.

@@ -45,7 +45,7 @@ Take 1, and expect [1, 0, 0]
 Player 1 decides the fate of [0, 2]
 ```
 
-Players are numbered from 0, scores are Ints, and more is better. `depth` counts every player's moves. A position with no moves is the end of the game, so a player who has to pass needs a move for that. Turns can come in any order.
+Players are numbered from 0, scores are Ints, and more is better. `depth` counts every player's moves. It's any Int from 0 up, and one that's past the end of the game, such as `Int.max_value()`, gets the advice for the whole game. A position with no moves is the end of the game, so a player who has to pass needs a move for that. Turns can come in any order.
 
 demo/main.stet searches one game under three assumptions, and bench/main.stet times a large one. To build and run the demo: `stet build demo/main.stet -o tmp/demo && tmp/demo`.
 
@@ -100,7 +100,7 @@ Depth 5, 92 moves tried: final
   Expect [1, 0, 0]
 ```
 
-A budget is any Int from 0 up. You can also pass a `greatest_depth`, a [`round`](#whole-rounds), and `prune` as you would to `advise`.
+A budget is any Int from 0 up, and so is the optional `greatest_depth`. You can also pass a [`round`](#whole-rounds), and `prune` as you would to `advise`.
 
 **If you give no `greatest_depth`, it's 240,** on every build, since no search can tell how much stack you have. The answer is just what you'd get by giving 240, so its `stop` says if that's what ended it. To go deeper, give your own, as in `greatest_depth: 5_000`. That's honored however large it is, so check that [a line that long](#long-lines) fits your stack.
 

@@ -8,6 +8,9 @@ part src/definition, src/laws, src/meanings, src/lemmas
 // Players are numbered from 0, in the order of their scores.
 pub type Player = Int
 
+// How many moves to look ahead, counting every player's. It may be far past the end of the game.
+pub type Depth = Int where it >= 0
+
 // A position in your game. Each member must give the same answer whenever it's asked.
 pub trait Game: Owned + Copy {
   type Move: Owned + Copy
@@ -83,7 +86,7 @@ Problem is Shown {
 // could stop at against the game's limits.
 pub fn advise<G: Game>(
   game: G,
-  depth: Size,
+  depth: Depth,
   assumption: Assumption,
   ties: Ties,
   prune: Bool = true,
@@ -123,7 +126,7 @@ pub fn advise<G: Game>(
 
 // Plays out the expected line. The search at its first choice finds all the rest of it, so a later
 // step only has to look for ties among the moves that aren't played.
-fn Search.advice<G: Game>(self, game: G, depth: Size, edit work: Work) -> Advice<G.Move>
+fn Search.advice<G: Game>(self, game: G, depth: Depth, edit work: Work) -> Advice<G.Move>
     fails Problem {
   spec reach = depth + @further
   spec is_sound = @bounds.hold_for(game, reach)
@@ -195,7 +198,7 @@ fn Search.play<G: Game>(
   position: G,
   player: Player,
   moves: [G.Move],
-  depth: Size,
+  depth: Depth,
   step: Size,
   edit foreseen: Outcome?,
   edit work: Work,

@@ -20,7 +20,7 @@ pub type Stop =
 pub data DeepestAdvice<Move: Owned> {
   // Just what `advise` gives for `depth`, so its `positions_scored` leaves out the other depths.
   advice: Advice<Move>,
-  depth: Size,
+  depth: Depth,
   // The moves tried at all depths, including one that wasn't finished.
   moves_tried: Int,
   stop: Stop,
@@ -51,7 +51,7 @@ pub fn advise_within<G: Game>(
   assumption: Assumption,
   ties: Ties,
   prune: Bool = true,
-  greatest_depth: Size? = none,
+  greatest_depth: Depth? = none,
   round: Round = 1,
 ) -> DeepestAdvice<G.Move> fails Problem {
   spec is_valid = is_valid_request(game, assumption, ties)
@@ -81,7 +81,7 @@ pub fn advise_within<G: Game>(
 
   // Final advice is that of every greater depth too.
   claim if succeeds and result.stop is :final {
-    every further: Size {
+    every further: Depth {
       if keeps_its_word(game, result.depth + further) {
         is_advice_for(result.advice, assumption, ties, game, result.depth + further)
       }
@@ -89,7 +89,7 @@ pub fn advise_within<G: Game>(
   }
 
   // A valid request is refused only for want of budget.
-  spec keeps_word = every depth: Size {
+  spec keeps_word = every depth: Depth {
     if may_try(game, allowed, depth) { keeps_its_word(game, depth) }
   }
 
@@ -98,12 +98,12 @@ pub fn advise_within<G: Game>(
   claim terminates
 
   proof if keeps_word {
-    first: Size = if may_try(game, allowed, 0) { 0 } else { 1 }
+    first: Depth = if may_try(game, allowed, 0) { 0 } else { 1 }
     kept_limits_can_be_met(game, first, game.limits(), game.scores().size)
   }
 
   search = Search(game, assumption, ties, prune)
-  prove every depth: Size {
+  prove every depth: Depth {
     search.bounds.hold_for(game, depth) == keeps_its_word(game, depth)
   }
 
@@ -111,7 +111,7 @@ pub fn advise_within<G: Game>(
   answer = search.deepen(game, budget, greatest, round)
 
   // No code reads `further`, so each value of it gives this same answer.
-  prove every further: Size {
+  prove every further: Depth {
     if answer.stop is :final and keeps_its_word(game, answer.depth + further) {
       is_advice_for(answer.advice, assumption, ties, game, answer.depth + further)
     }
@@ -128,7 +128,7 @@ fn Search.deepen<G: Game>(
   self,
   game: G,
   budget: Budget,
-  greatest_depth: Size,
+  greatest_depth: Depth,
   round: Round,
 ) -> DeepestAdvice<G.Move> fails Problem {
   claim if succeeds {
@@ -148,7 +148,7 @@ fn Search.deepen<G: Game>(
     }
   }
 
-  spec is_sound = every depth: Size {
+  spec is_sound = every depth: Depth {
     if may_try(game, greatest_depth, depth) { @bounds.hold_for(game, depth) }
   }
 
@@ -156,7 +156,7 @@ fn Search.deepen<G: Game>(
 
   // Depth 0 is nothing to fall back on. It has no move, and would check the starting scores.
   // So depth 1 comes first whatever the round, in case the budget can't finish a whole one.
-  var depth: Size = if greatest_depth == 0 or game.moves().is_empty() { 0 } else { 1 }
+  var depth: Depth = if greatest_depth == 0 or game.moves().is_empty() { 0 } else { 1 }
   var work = Work { budget, saw_only_endings: true }
   var advice = @advice(game, depth, edit work)
   while not work.saw_only_endings and depth != greatest_depth {
@@ -184,8 +184,10 @@ fn Search.deepen<G: Game>(
 }
 
 // The end of the round that the next move is in, unless the greatest depth cuts that round short.
-fn next_depth(depth: Size, round: Round, greatest_depth: Size) -> Size {
-  // A round can be longer than the largest depth, which is already more than any line could fill.
-  end_of_round = (depth + 1).round_up(min(round, Size.largest()))
-  min(end_of_round, greatest_depth)
+fn next_depth(depth: Depth, round: Round, greatest_depth: Depth) -> Depth {
+  require depth < greatest_depth
+  claim never panics
+
+  // The end of a round may be too large for an Int, so this compares the distances.
+  depth + min(round - depth % round, greatest_depth - depth)
 }

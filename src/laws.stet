@@ -62,7 +62,7 @@ pub spec fn keeps_its_word<G: Game>(game: G, depth: Int) -> Bool {
 // valid request is never refused.
 pub proof fn pruning_changes_nothing<G: Game>(
   game: G,
-  depth: Size,
+  depth: Depth,
   assumption: Assumption,
   ties: Ties,
 ) {
@@ -190,7 +190,7 @@ pub proof fn no_kingmaker_is_made_up<G: Game>(
 // The two searches needn't share a tie rule, and either may be pruned or not.
 pub proof fn a_gang_never_helps<G: Game>(
   game: G,
-  depth: Size,
+  depth: Depth,
   victim: Player,
   gang_ties: Ties,
   selfish_ties: Ties,

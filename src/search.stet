@@ -17,7 +17,7 @@ type Search {
   prune: Bool,
   // The claims judge a search by the plain one that looks this many moves further. No code can read
   // it, so what's proved for any value of it is true of the one real search.
-  further: ProofOnly<Size> = proof_only(0),
+  further: ProofOnly<Depth> = proof_only(0),
 }
   claim @aims.side_of.size == @bounds.player_count
   claim @aims.express(@assumption)
@@ -83,7 +83,7 @@ fn Search.prefers(self, player: Player, later: [Int], earlier: [Int]) -> Bool {
 fn Search.probe<G: Game>(
   self,
   position: G,
-  depth: Size,
+  depth: Depth,
   asker: Aim,
   window: Range,
   edit work: Work,
@@ -148,7 +148,7 @@ fn Search.best_outcome<G: Game>(
   position: G,
   player: Player,
   moves: [G.Move],
-  depth: Size,
+  depth: Depth,
   window: Range,
   edit work: Work,
 ) -> Verdict fails Problem {
@@ -278,7 +278,7 @@ fn Search.choose<G: Game>(
   position: G,
   player: Player,
   moves: [G.Move],
-  depth: Size,
+  depth: Depth,
   edit work: Work,
 ) -> Choice<G.Move> fails Problem {
   require depth > 0
@@ -409,7 +409,7 @@ fn Search.recall<G: Game>(
   position: G,
   player: Player,
   moves: [G.Move],
-  depth: Size,
+  depth: Depth,
   take outcome: Outcome,
   edit work: Work,
 ) -> Choice<G.Move> fails Problem {

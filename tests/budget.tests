@@ -1,5 +1,6 @@
 import lookahead {
-  Alternative, Budget, DeepestAdvice, Game, Limits, Player, Round, Stop, advise, advise_within,
+  Alternative, Budget, DeepestAdvice, Depth, Game, Limits, Player, Round, Stop, advise,
+  advise_within,
 }
 import ./trees { Tree, end, fork, limited, moves_of }
 
@@ -24,7 +25,7 @@ Sticks is Game {
 fn sticks(
   left: Int,
   budget: Budget,
-  greatest_depth: Size? = none,
+  greatest_depth: Depth? = none,
   round: Round = 1,
 ) -> DeepestAdvice<Int> {
   advise_within(Sticks { left }, budget, :selfish, :hurt(1), prune: true, greatest_depth, round)
@@ -66,12 +67,12 @@ test "the largest whole number, as a depth, means to the end" {
 }
 
 test "so it does as a greatest depth, even if the round is that large too" {
-  (game, largest) = (Sticks { left: 5 }, largest_whole_number())
-  advice = advise(game, 5, :selfish, :hurt(1))
-  by_move = advise_within(game, 10_000, :selfish, :hurt(1), greatest_depth: largest)
+  largest = largest_whole_number()
+  advice = advise(Sticks { left: 5 }, 5, :selfish, :hurt(1))
+  by_move = sticks(5, 10_000, greatest_depth: largest)
   expect by_move == DeepestAdvice { advice, depth: 5, moves_tried: 92, stop: :final }
-  at_once = advise_within(game, 10_000, :selfish, :hurt(1), greatest_depth: largest, round: largest)
-  expect at_once.advice == advice and at_once.stop == :final
+  at_once = sticks(5, 10_000, greatest_depth: largest, round: largest)
+  expect at_once.advice == advice and at_once.stop == :final and at_once.depth == largest
 }
 
 test "a trap is seen only from far enough ahead, whatever the starting scores" {

@@ -1,5 +1,5 @@
 // Games that go on for longer than a budget should look, unless it's told to.
-import lookahead { Budget, DeepestAdvice, Game, Player, Round, advise, advise_within }
+import lookahead { Budget, DeepestAdvice, Depth, Game, Player, Round, advise, advise_within }
 
 // Each player in turn can walk on, for one more point each, or end the game with nothing.
 data Walk { length: Int? = none, steps: Int = 0, has_left: Bool = false }
@@ -32,7 +32,7 @@ Fork is Game {
 fn deepest<G: Game>(
   game: G,
   budget: Budget,
-  greatest_depth: Size? = none,
+  greatest_depth: Depth? = none,
   round: Round = 1,
 ) -> DeepestAdvice<G.Move> {
   advise_within(game, budget, :selfish, :first_listed, prune: true, greatest_depth, round)
@@ -59,7 +59,7 @@ test "forced moves don't carry a large budget past 240" {
 }
 
 test "a greatest depth or a fixed depth that's given can be past 240" {
-  answer = deepest(Walk {}, 2_000_000, greatest_depth: 5000)
+  answer = deepest(Walk {}, 2_000_000, greatest_depth: each(5000, Int.max_value()))
   expect answer.stop == :out_of_budget and answer.depth == 999
   expect answer.advice.scores == [999, 999, 999]
   expect advise(Walk {}, 1000, :selfish, :first_listed).scores == [1000, 1000, 1000]
