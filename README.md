@@ -153,11 +153,15 @@ A round is any Int from 1 up, and is 1 if you give none. It's just a count of mo
 
 **Wrong limits can give wrong advice.** Every position that's scored is checked against them, but one that's pruned is never seen. To check them all, pass `prune: false`.
 
-A gang is pruned as in alpha-beta, with no limits needed, and so are two teams that share a fixed total. Selfish players can be pruned much less, and only with limits. List likely moves first (or last, under `:last_listed`) to prune more. The other three tie rules prune less, since they have to see each tie.
+Apart from ties, a gang is pruned as in alpha-beta, with no limits needed, and so are two teams that share a fixed total. Selfish players can be pruned much less, and only with limits. List likely moves first (or last, under `:last_listed`) to prune more. The other three tie rules prune less, since they have to see each tie.
 
 The search finds the line once, and then goes back over the moves beside it to look for kingmakers. So however long the line is, the search at one depth scores at most twice as many positions as a plain search would.
 
 In the benchmark, which has four players, eight moves a turn and a depth of 8, an unpruned search scores 19 million positions in about 1.5 seconds. Pruned, it's 15 million for selfish players, 471,000 for two teams and 13,000 for a gang.
+
+Two costs limit how deep you can go:
+- **A position that's reached in two ways is searched twice,** since the search remembers none. For 40 sticks, the game above has at most 123 different positions, but a search to its end scores 171 million.
+- **Ties make a gang's search dearer than plain alpha-beta,** since they're searched for kingmakers and for the tie rule. Take `:ganged_up(0)` with four players, eight moves a turn, all scores 0, no limits and a depth of 9. Alpha-beta would score 263,000 positions. This scores 2.4 million under `:first_listed`, and 151 million under `:hurt(1)`.
 
 ## Long lines
 The search recurses once for each move, and a line that overflows the stack is a panic. Each move takes about 600 bytes, plus at least one copy of the position. An array counts in full, and a List hardly at all, so keep a large board in a List.
