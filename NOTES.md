@@ -1,7 +1,7 @@
 # Notes
 
 ## Open questions about the spec
-- What should a budget get if it can finish depth 1 but not the first round? Answering only from whole rounds would mean a refusal or no move, which rule 7 forbids. So depth 1 is always searched first, and such a budget gets that advice, as out of budget at depth 1. The price is the moves that depth 1 takes, at most twice the legal moves, which the rounds then can't use.
+None.
 
 ## Rules that must always hold
 1. At the same depth, pruning never changes the move, the line, the scores or the kingmakers that I'm given.

@@ -1,5 +1,7 @@
 # Reviews
 
+The owner has since settled all ten questions below. A budget now has a greatest depth of 240 unless it's given one (1 and 7), README.md gives the two costs (8), hostility to oneself is refused (the first part of 9), and any whole number is a depth (10). The rest stay as the program behaves.
+
 ## 2027-01-09, of f1011fc
 **No bug found.**
 
