@@ -92,15 +92,6 @@ pub proof fn nobody_wants_to_lose<G: Game>(
   require every other in 0..less.size { other == player or more[other] == less[other] }
 
   claim assumption.worth(player, more) >= assumption.worth(player, less)
-
-  one_score_changes(
-    assumption,
-    assumption.victim_of(player) else player,
-    player,
-    less,
-    more,
-    less.size,
-  )
 }
 
 // No move that a player passes over is better for their aim. If one is as good, the tie rule

@@ -461,28 +461,6 @@ proof fn lone_player(assumption: Assumption, player: Player, scores: [Int], coun
   if count > 0 { lone_player(assumption, player, scores, count - 1) }
 }
 
-// A change to one player's score reaches only the sums of that player's allies.
-proof fn one_score_changes(
-  assumption: Assumption,
-  subject: Player,
-  player: Player,
-  less: [Int],
-  more: [Int],
-  count: Int,
-) {
-  require 0 <= player < less.size, more.size == less.size, 0 <= count <= less.size
-  require every other in 0..less.size { other == player or more[other] == less[other] }
-
-  spec is_counted = player < count and assumption.are_allies(subject, player)
-
-  claim assumption.team_sum(subject, more, count) - assumption.team_sum(subject, less, count)
-    == if is_counted { more[player] - less[player] } else { 0 }
-
-  if count > 0 {
-    one_score_changes(assumption, subject, player, less, more, count - 1)
-  }
-}
-
 // Where a move stands in one rule's order, given where it stands in another's.
 spec fn reordered(from: Ties, to: Ties, index: Int, count: Int) -> Int {
   if (from is :last_listed) == (to is :last_listed) { index } else { count - 1 - index }
