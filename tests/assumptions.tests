@@ -1,5 +1,5 @@
-import lookahead { Assumption, Stance, advise, advise_within }
-import ./trees { Tree, end, fork, moves_of }
+import lookahead { Assumption, Limits, Problem, Stance, advise, advise_within }
+import ./trees { Tree, end, fork, limited, moves_of }
 
 // Player 0 can take a safe 3, or offer player 1 a deal that's good for both of them.
 fn deal() -> Tree {
@@ -95,4 +95,19 @@ test "players may be hostile to anyone else, even to each other" {
   )
 
   expect advise(choice(), 1, :mixed(stances), :first_listed).scores == [9, 0, 0]
+}
+
+test "a request with several mistakes is refused for the first, and its tie rule comes first" {
+  game = limited(choice(), Limits { lowest: 1, highest: 0 })
+  (assumption, problem): (Assumption, Problem) = each(
+    (:mixed([:hostile_to(0), :hostile_to(7)]), :wrong_stance_count(2)),
+    (:mixed([:hostile_to(0), :hostile_to(7), :selfish]), :hostile_to_self(0)),
+    (:mixed([:hostile_to(7), :hostile_to(1), :selfish]), :no_such_player(7)),
+    (:teams([[0], [0, 7]]), :in_two_teams(0)),
+    (:teams([[0], [7, 0]]), :no_such_player(7)),
+    (:selfish, :impossible_limits),
+  )
+
+  expect advise(game, 1, assumption, :first_listed) fails problem
+  expect advise(game, 1, assumption, :hurt(9)) fails :no_such_player(9)
 }

@@ -277,3 +277,47 @@ test "a bad estimate is a failure at depth 1 or the end of a round, and isn't se
   ])
   expect advise_within(late, 1000, :selfish, :first_listed, round: 3).advice.move() == safe
 }
+
+test "a bad score that's met before the budget runs out is the failure, even at depth 1" {
+  endings = fork(0, [end([3, 3, 3]), end([50, 0, 0]), end([1, 1, 1])])
+  game = limited(endings, Limits { lowest: 0, highest: 9 })
+  expect deepest(game, 1) fails :budget_too_small(1)
+  expect deepest(game, 2) fails :outside_limits([50, 0, 0])
+}
+
+test "wrong limits can give final advice, if the scores that break them are pruned" {
+  reply = fork(1, [end([0, 9, 0]), end([8, 10, 0])])
+  game = limited(fork(0, [end([3, 3, 3]), reply]), Limits { lowest: 0, highest: 9 })
+  answer = deepest(game, 1000)
+  expect answer.stop == :final and answer.depth == 2 and answer.moves_tried == 7
+  expect answer.advice.scores == [3, 3, 3]
+  expect advise_within(game, 1000, :selfish, :first_listed, prune: false) fails :outside_limits([
+    8, 10, 0,
+  ])
+}
+
+test "on one budget, a gang's search can go deeper than a selfish one, and expect more" {
+  promising = Tree { ..fork(1, [end([9, 0, 0])]), estimate: [1, 0, 0] }
+  game = fork(0, [promising, fork(1, List.filled(5, end([0, 0, 0])))])
+  selfish = deepest(game, 10)
+  expect selfish.stop == :out_of_budget and selfish.depth == 1 and selfish.moves_tried == 10
+  expect selfish.advice.scores == [1, 0, 0]
+  ganged_up = advise_within(game, 10, :ganged_up(0), :first_listed)
+  expect ganged_up.stop == :final and ganged_up.depth == 2 and ganged_up.moves_tried == 9
+  expect ganged_up.advice.scores == [9, 0, 0]
+}
+
+test "depth 1 is paid for before the first round is" {
+  (budget, depth) = each((23, 1), (24, 3))
+  answer = sticks(10, budget, round: 3)
+  expect answer.stop == :out_of_budget and answer.depth == depth and answer.moves_tried == budget
+  expect answer.advice.scores == [0, 0, 0]
+}
+
+test "final advice is reported at the depth that was searched, even far past the game's end" {
+  (greatest_depth, depth): (Depth?, Depth) = each((none, 240), (5000, 1000))
+  game = fork(0, [fork(1, [fork(2, [end([1, 2, 3])])])])
+  answer = advise_within(game, 100, :selfish, :first_listed, prune: true, greatest_depth, 1000)
+  expect answer.stop == :final and answer.depth == depth and answer.moves_tried == 4
+  expect answer.advice.scores == [1, 2, 3]
+}

@@ -43,3 +43,21 @@ test "a player is indifferent by their aim, and their own score isn't someone el
   advice = advise(split, 1, :teams([[0, 1]]), :first_listed)
   expect advice.kingmakers.map(found => found.affected) == [[1]]
 }
+
+test "a player is a kingmaker even where the tie rule settles their choice, at their own expense" {
+  game = fork(0, [end([9, 0, 0]), end([0, 0, 9])])
+  advice = advise(game, 1, :teams([[0, 2]]), :hurt(0))
+  expect advice.move() == 1 and advice.scores == [0, 0, 9]
+  alternative = Alternative { move: 0, scores: [9, 0, 0] }
+  expect advice.kingmakers
+    == [Kingmaker { step: 0, player: 0, affected: [2], alternatives: [alternative] }]
+}
+
+test "a fellow ganger's score is someone else's" {
+  game = fork(0, [fork(1, [end([2, 0, 7]), end([2, 0, 1]), end([3, 9, 9])])])
+  advice = advise(game, 2, :ganged_up(0), :first_listed)
+  expect advice.scores == [2, 0, 7]
+  alternative = Alternative { move: 1, scores: [2, 0, 1] }
+  expect advice.kingmakers
+    == [Kingmaker { step: 1, player: 1, affected: [2], alternatives: [alternative] }]
+}
