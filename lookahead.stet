@@ -1,8 +1,17 @@
 // Searches turn-taking games with three or more players and separate scores.
+//
+// Describe a position as a `Game`. Then call `advise` to look a fixed number of moves ahead, or
+// `advise_within` to look as far as a budget allows.
 
 pub module
 
-part src/aims, src/limits, src/ties, src/work, src/search, src/kingmakers, src/deepening
+// What a request declares, and what's reported about ties.
+part src/aims, src/ties, src/limits, src/kingmakers
+
+// The search.
+part src/search, src/line, src/deepening, src/work
+
+// What's proved, and how. None of this is compiled.
 part src/definition, src/laws, src/meanings, src/lemmas
 
 // Players are numbered from 0, in the order of their scores.
@@ -124,130 +133,113 @@ pub fn advise<G: Game>(
   search.advice(game, depth, edit work)
 }
 
-// Plays out the expected line. The search at its first choice finds all the rest of it, so a later
-// step only has to look for ties among the moves that aren't played.
-fn Search.advice<G: Game>(self, game: G, depth: Depth, edit work: Work) -> Advice<G.Move>
-    fails Problem {
-  spec reach = depth + @further
-  spec is_sound = @bounds.hold_for(game, reach)
+// The most times that the game may be asked for the position after a move.
+pub type Budget = Int where it >= 0
 
-  claim work.follows(old work, fails :budget_too_small(_))
-  claim if is_sound and @can_vouch(work) and not fails :budget_too_small(_) {
-    succeeds
-      and identical(result.line, line_to_ending(@assumption, @ties, game, reach))
-      and result.scores == ending(@assumption, @ties, game, reach).scores()
-      and identical(result.kingmakers, kingmakers_to_ending(@assumption, @ties, game, reach, 0))
-  }
+// How many moves further each search looks than the one before.
+pub type Round = Int where it >= 1
 
-  claim if succeeds {
-    (@prune or @bounds.hold_for(game, depth))
-      and @bounds.allows(result.scores)
-      and every step in result.line { 0 <= step.player < @bounds.player_count }
-  }
+// A budget goes no deeper than this by itself, since no search can tell how much stack it has.
+const default_greatest_depth = 240
 
-  var position = copy game, line = List<Step<G.Move>>(), kingmakers = List<Kingmaker<G.Move>>()
-  var foreseen: Outcome? = none
-  for step in 0..depth {
-    invariant work.follows(old work, ran_out: false)
-    invariant if is_sound and @can_vouch(work) {
-      @bounds.hold_for(position, reach - step)
-        and identical(
-          ending(@assumption, @ties, position, reach - step),
-          ending(@assumption, @ties, game, reach),
-        )
-        and identical(
-          line + line_to_ending(@assumption, @ties, position, reach - step),
-          line_to_ending(@assumption, @ties, game, reach),
-        )
-    }
+// Why no greater depth was searched. If several apply, it's the first of them.
+pub type Stop =
+  // No greater depth could change the move, the line, the scores or the kingmakers.
+  | final
+  // It finished the greatest depth, which is 240 unless you gave another.
+  | greatest_depth
+  // It couldn't finish the next search.
+  | out_of_budget
 
-    invariant if is_sound and @can_vouch(work) {
-      identical(
-        kingmakers + kingmakers_to_ending(@assumption, @ties, position, reach - step, step),
-        kingmakers_to_ending(@assumption, @ties, game, reach, 0),
-      )
-    }
-
-    invariant if is_sound and @can_vouch(work) and foreseen is some(outcome) {
-      outcome.is_of(@assumption, @ties, position, reach - step)
-    }
-
-    invariant if not @prune and (foreseen is not none or @bounds.hold_for(position, depth - step)) {
-      @bounds.hold_for(game, depth)
-    }
-
-    invariant every earlier in line { 0 <= earlier.player < @bounds.player_count }
-
-    moves = @ties.ordered_moves(position)
-    if moves.is_empty() { break }
-    player = @mover(position)
-    (move, kingmaker) = @play(position, player, moves, depth - step, step, edit foreseen, edit work)
-    if kingmaker is some(found) { kingmakers.push(found) }
-    position = work.try_move(position, move)
-    line.push(Step { player, move })
-  }
-
-  scores = @score(position, edit work)
-  Advice { line, scores, kingmakers, positions_scored: work.positions_scored }
+pub data DeepestAdvice<Move: Owned> {
+  // Just what `advise` gives for `depth`, so its `positions_scored` leaves out the other depths.
+  advice: Advice<Move>,
+  depth: Depth,
+  // The moves tried at all depths, including one that wasn't finished.
+  moves_tried: Int,
+  stop: Stop,
 }
 
-// Returns the move at one step of the line, and a report if that makes the player a kingmaker.
-// `foreseen` is where play leads, once a search has found that, and is moved on past this step.
-fn Search.play<G: Game>(
-  self,
-  position: G,
-  player: Player,
-  moves: [G.Move],
-  depth: Depth,
-  step: Size,
-  edit foreseen: Outcome?,
-  edit work: Work,
-) -> (G.Move, Kingmaker<G.Move>?) fails Problem {
-  require depth > 0
-  proved require player == position.turn(), 0 <= player < @bounds.player_count
-  proved require moves.size > 0, identical(moves, @ties.in_order(position))
+// Looks one round ahead, then two, and so on, and answers from the deepest search that it finished.
+// It tries at most `budget` moves in all. If that's too few to finish a round, it answers from
+// depth 1, and if it's too few even for that, it fails.
+//
+// If you give no `greatest_depth`, it's 240. Give a larger one if your stack has room for it.
+pub fn advise_within<G: Game>(
+  game: G,
+  budget: Budget,
+  assumption: Assumption,
+  ties: Ties,
+  prune: Bool = true,
+  greatest_depth: Depth? = none,
+  round: Round = 1,
+) -> DeepestAdvice<G.Move> fails Problem {
+  spec is_valid = is_valid_request(game, assumption, ties)
+  spec allowed = greatest_depth else 240
 
-  spec reach = depth + @further
-  spec truth = ending(@assumption, @ties, position, reach).scores()
-  spec is_sound = @bounds.hold_for(position, reach)
-    and if old foreseen is some(outcome) { outcome.is_of(@assumption, @ties, position, reach) }
-
-  claim work.follows(old work, fails :budget_too_small(_))
-  claim if is_sound and @can_vouch(work) and not fails :budget_too_small(_) {
-    succeeds
-      and identical(result.0, moves[best_index(@assumption, @ties, position, reach, moves.size)])
-      and identical(
-        if result.1 is some(found) { [found] } else { [] },
-        kingmaker_at(@assumption, @ties, position, reach, step),
-      )
-      and if foreseen is some(outcome) {
-        outcome.is_of(@assumption, @ties, position.after(result.0), reach - 1)
-      }
+  // The count stays within the budget, and it never gives up while any of that is left. The depth
+  // stays within the greatest, which is 240 if none is given.
+  claim if succeeds {
+    result.moves_tried <= budget and result.stops_for_a_reason(budget, allowed)
   }
 
-  // What follows a forced move is left for the later steps to check.
-  claim if succeeds and not @prune and old foreseen is none {
-    if foreseen is not none or @bounds.hold_for(position.after(result.0), depth - 1) {
-      @bounds.hold_for(position, depth)
+  // Running out of budget never leaves a round half searched, unless it finished none at all.
+  claim if succeeds and result.stop is :out_of_budget {
+    result.depth % round == 0 or result.depth == 1
+  }
+
+  // Neither the budget nor the round ever leaves a player who has a move to make without one.
+  claim if succeeds and not game.moves().is_empty() and greatest_depth != 0 {
+    result.depth >= 1
+      and if keeps_its_word(game, result.depth) { not result.advice.line.is_empty() }
+  }
+
+  // This is the same answer that `advise` claims to give for that depth.
+  claim if succeeds and keeps_its_word(game, result.depth) {
+    is_advice_for(result.advice, assumption, ties, game, result.depth)
+  }
+
+  // Final advice is that of every greater depth too.
+  claim if succeeds and result.stop is :final {
+    every further: Depth {
+      if keeps_its_word(game, result.depth + further) {
+        is_advice_for(result.advice, assumption, ties, game, result.depth + further)
+      }
     }
   }
 
-  // A forced move needs no search.
-  if moves.size == 1 {
-    proof forced_move_affects_nobody(@assumption, @ties, position, reach, step)
-    if edit foreseen is some(outcome) { _ = outcome.path.pop() }
-    return (moves[0], none)
+  // A valid request is refused only for want of budget.
+  spec keeps_word = every depth: Depth {
+    if may_try(game, allowed, depth) { keeps_its_word(game, depth) }
   }
 
-  var choice = match foreseen.take() {
-    some(outcome) => @recall(position, player, moves, depth, outcome, edit work)
-    none => @choose(position, player, moves, depth, edit work)
+  claim if is_valid and keeps_word { succeeds or fails :budget_too_small(_) }
+  claim if not is_valid { fails and not fails :budget_too_small(_) }
+  claim terminates
+
+  proof if keeps_word {
+    first: Depth = if may_try(game, allowed, 0) { 0 } else { 1 }
+    kept_limits_can_be_met(game, first, game.limits(), game.scores().size)
   }
 
-  if @ties is :last_listed { choice.tied.reverse() }
-  proof ties_in_the_games_order(@assumption, @ties, position, reach, truth)
-  kingmaker = find_kingmaker(step, player, choice.outcome.scores, choice.tied)
-  move = moves[choice.outcome.path.pop() else panic("a choice has a move")]
-  foreseen = take choice.outcome
-  (move, kingmaker)
+  search = Search(game, assumption, ties, prune)
+  prove every depth: Depth {
+    search.bounds.hold_for(game, depth) == keeps_its_word(game, depth)
+  }
+
+  greatest = greatest_depth else default_greatest_depth
+  answer = search.deepen(game, budget, greatest, round)
+
+  // No code reads `further`, so each value of it gives this same answer.
+  prove every further: Depth {
+    if answer.stop is :final and keeps_its_word(game, answer.depth + further) {
+      is_advice_for(answer.advice, assumption, ties, game, answer.depth + further)
+    }
+  } by {
+    bounds_hold(search.bounds, game.limits(), game, answer.depth + further)
+    deeper = Search { ..search, further }
+    prove deeper.deepen(game, budget, greatest, round) returns same and identical(same, answer)
+  }
+
+  answer
 }

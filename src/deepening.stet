@@ -1,30 +1,6 @@
-// Advice from as far ahead as a budget allows.
+// Searches deeper and deeper, for as long as a budget allows.
 
 part of lookahead
-
-// How many moves further each search looks than the one before.
-pub type Round = Int where it >= 1
-
-// A budget goes no deeper than this by itself, since no search can tell how much stack it has.
-const default_greatest_depth = 240
-
-// Why no greater depth was searched. If several apply, it's the first of them.
-pub type Stop =
-  // No greater depth could change the move, the line, the scores or the kingmakers.
-  | final
-  // It finished the greatest depth, which is 240 unless you gave another.
-  | greatest_depth
-  // It couldn't finish the next search.
-  | out_of_budget
-
-pub data DeepestAdvice<Move: Owned> {
-  // Just what `advise` gives for `depth`, so its `positions_scored` leaves out the other depths.
-  advice: Advice<Move>,
-  depth: Depth,
-  // The moves tried at all depths, including one that wasn't finished.
-  moves_tried: Int,
-  stop: Stop,
-}
 
 // Whether it kept to the greatest depth, and gave up only on reaching that or spending the budget.
 spec fn DeepestAdvice.stops_for_a_reason(self, budget: Int, greatest_depth: Int) -> Bool {
@@ -38,90 +14,6 @@ spec fn DeepestAdvice.stops_for_a_reason(self, budget: Int, greatest_depth: Int)
 // Whether a large enough budget, with a round of 1, could have this depth searched.
 spec fn may_try<G: Game>(game: G, greatest_depth: Int, depth: Int) -> Bool {
   if stops_at(game, greatest_depth) { depth == 0 } else { 1 <= depth <= greatest_depth }
-}
-
-// Looks one round ahead, then two, and so on, and answers from the deepest search that it finished.
-// It tries at most `budget` moves in all. If that's too few to finish a round, it answers from
-// depth 1, and if it's too few even for that, it fails.
-//
-// If you give no `greatest_depth`, it's 240. Give a larger one if your stack has room for it.
-pub fn advise_within<G: Game>(
-  game: G,
-  budget: Budget,
-  assumption: Assumption,
-  ties: Ties,
-  prune: Bool = true,
-  greatest_depth: Depth? = none,
-  round: Round = 1,
-) -> DeepestAdvice<G.Move> fails Problem {
-  spec is_valid = is_valid_request(game, assumption, ties)
-  spec allowed = greatest_depth else 240
-
-  // The count stays within the budget, and it never gives up while any of that is left. The depth
-  // stays within the greatest, which is 240 if none is given.
-  claim if succeeds {
-    result.moves_tried <= budget and result.stops_for_a_reason(budget, allowed)
-  }
-
-  // Running out of budget never leaves a round half searched, unless it finished none at all.
-  claim if succeeds and result.stop is :out_of_budget {
-    result.depth % round == 0 or result.depth == 1
-  }
-
-  // Neither the budget nor the round ever leaves a player who has a move to make without one.
-  claim if succeeds and not game.moves().is_empty() and greatest_depth != 0 {
-    result.depth >= 1
-      and if keeps_its_word(game, result.depth) { not result.advice.line.is_empty() }
-  }
-
-  // This is the same answer that `advise` claims to give for that depth.
-  claim if succeeds and keeps_its_word(game, result.depth) {
-    is_advice_for(result.advice, assumption, ties, game, result.depth)
-  }
-
-  // Final advice is that of every greater depth too.
-  claim if succeeds and result.stop is :final {
-    every further: Depth {
-      if keeps_its_word(game, result.depth + further) {
-        is_advice_for(result.advice, assumption, ties, game, result.depth + further)
-      }
-    }
-  }
-
-  // A valid request is refused only for want of budget.
-  spec keeps_word = every depth: Depth {
-    if may_try(game, allowed, depth) { keeps_its_word(game, depth) }
-  }
-
-  claim if is_valid and keeps_word { succeeds or fails :budget_too_small(_) }
-  claim if not is_valid { fails and not fails :budget_too_small(_) }
-  claim terminates
-
-  proof if keeps_word {
-    first: Depth = if may_try(game, allowed, 0) { 0 } else { 1 }
-    kept_limits_can_be_met(game, first, game.limits(), game.scores().size)
-  }
-
-  search = Search(game, assumption, ties, prune)
-  prove every depth: Depth {
-    search.bounds.hold_for(game, depth) == keeps_its_word(game, depth)
-  }
-
-  greatest = greatest_depth else default_greatest_depth
-  answer = search.deepen(game, budget, greatest, round)
-
-  // No code reads `further`, so each value of it gives this same answer.
-  prove every further: Depth {
-    if answer.stop is :final and keeps_its_word(game, answer.depth + further) {
-      is_advice_for(answer.advice, assumption, ties, game, answer.depth + further)
-    }
-  } by {
-    bounds_hold(search.bounds, game.limits(), game, answer.depth + further)
-    deeper = Search { ..search, further }
-    prove deeper.deepen(game, budget, greatest, round) returns same and identical(same, answer)
-  }
-
-  answer
 }
 
 fn Search.deepen<G: Game>(

@@ -29,10 +29,6 @@ type Outcome { scores: List<Int>, path: List<Int> = [] }
 // An outcome, or just the side of the window that its worth is on.
 type Verdict = exact(Outcome) | below | above
 
-// All the moves that are best for a player's aim, and the outcome of the one that the tie rule
-// picks.
-type Choice<Move: Owned> { tied: List<Alternative<Move>>, outcome: Outcome }
-
 fn Search.new<G: Game>(game: G, assumption: Assumption, ties: Ties, prune: Bool) -> Search
     fails Problem {
   claim succeeds
@@ -269,197 +265,4 @@ fn Search.best_outcome<G: Game>(
   var outcome = best else return :below
   outcome.path.push(best_at)
   :exact(outcome)
-}
-
-// Makes the first choice on the expected line. No tie is pruned here, since it may make the player
-// a kingmaker.
-fn Search.choose<G: Game>(
-  self,
-  position: G,
-  player: Player,
-  moves: [G.Move],
-  depth: Depth,
-  edit work: Work,
-) -> Choice<G.Move> fails Problem {
-  require depth > 0
-  proved require player == position.turn(), 0 <= player < @bounds.player_count
-  proved require moves.size > 0, identical(moves, @ties.in_order(position))
-
-  spec reach = depth + @further
-  spec is_sound = @bounds.hold_for(position, reach)
-  spec truth = ending(@assumption, @ties, position, reach).scores()
-  spec all = options(@assumption, @ties, position, reach, moves)
-
-  claim work.follows(old work, fails :budget_too_small(_))
-  claim if is_sound and @can_vouch(work) and not fails :budget_too_small(_) {
-    succeeds
-      and identical(result.tied, as_good_as(@assumption, player, truth, all))
-      and result.outcome.is_of(@assumption, @ties, position, reach)
-      and every each in result.tied { each.scores.size == truth.size }
-  }
-
-  claim if succeeds and not @prune { @bounds.hold_for(position, depth) }
-
-  aim = @aims.aim_of[player]
-  var tied = List<Alternative<G.Move>>(), wanted = @bounds.of_aim(aim)
-  var winner: Outcome? = none, winner_at = 0
-  for index, move in moves {
-    invariant work.follows(old work, ran_out: false)
-
-    spec best = best_index(@assumption, @ties, position, reach, index)
-    spec leader = ending_after(@assumption, @ties, position, reach, best).scores()
-
-    invariant if is_sound and @can_vouch(work) {
-      if winner is some(found) {
-        index > 0
-          and winner_at == best
-          and found.is_of(@assumption, @ties, position.after(moves[best]), reach - 1)
-          and wanted.low <= @aims.value(aim, leader)
-      } else {
-        index == 0 and tied.is_empty() and wanted.low == @bounds.of_aim(aim).low
-      }
-    }
-
-    invariant if is_sound and @can_vouch(work) {
-      identical(tied, as_good_as(@assumption, player, leader, all[..index]))
-    }
-
-    invariant if is_sound and @can_vouch(work) {
-      every each in tied { each.scores.size == @bounds.player_count }
-    }
-
-    invariant wanted.high == @bounds.of_aim(aim).high
-    invariant if not @prune {
-      wanted.low == @bounds.of_aim(aim).low and @bounds.hold_after(position, depth, moves, index)
-    }
-
-    spec next = ending_after(@assumption, @ties, position, reach, index).scores()
-    proof if is_sound {
-      ties_after_one_more(@assumption, @ties, position, reach, index)
-      holds_after(@bounds, @ties, position, reach, index)
-      outcome_is_allowed(@bounds, @assumption, @ties, position.after(move), reach - 1)
-      value_is_limited(@bounds, @aims, aim, next)
-      value_is_worth(@aims, @assumption, player, next)
-      leader_is_allowed(@bounds, @assumption, @ties, position, reach, index)
-      value_is_worth(@aims, @assumption, player, leader)
-    }
-
-    spec wins = index == 0 or beats(@assumption, @ties, player, next, leader)
-    prove if is_sound and @can_vouch(work) {
-      best_index(@assumption, @ties, position, reach, index + 1) == if wins { index } else { best }
-    }
-
-    outcome = match @probe(work.try_move(position, move), depth - 1, aim, wanted, edit work) {
-      :exact(found) => found
-      :below => continue
-      :above => {
-        // No game can get here, even with wrong limits.
-        prove false
-        panic("no outcome is worth more than the limits allow")
-      }
-    }
-
-    worth = @aims.worth(aim, outcome.scores)
-    if winner is some(rival) {
-      to_beat = @aims.worth(aim, rival.scores)
-      if worth < to_beat { continue }
-      if worth > to_beat { tied.clear() }
-    }
-
-    prove if is_sound and @can_vouch(work) {
-      outcome.scores == next and (winner?.scores else next) == leader
-    }
-
-    spec gain = @assumption.worth(player, next) - @assumption.worth(player, leader)
-    spec earlier = as_good_as(@assumption, player, leader, all[..index])
-    prove if is_sound and @can_vouch(work) {
-      gain >= 0 and identical(tied, if gain > 0 { [] } else { earlier })
-    }
-
-    prove if is_sound and @can_vouch(work) {
-      identical(Alternative { move, scores: outcome.scores }, all[index])
-    }
-
-    tied.push(Alternative { move, scores: outcome.scores })
-    prove if is_sound and @can_vouch(work) {
-      identical(tied, if gain > 0 { [all[index]] } else { earlier + [all[index]] })
-    }
-
-    if @prune { wanted.low = worth }
-    if winner is some(rival) and not @prefers(player, outcome.scores, rival.scores) { continue }
-    prove if is_sound and @can_vouch(work) { wins }
-    winner = outcome
-    winner_at = index
-  }
-
-  proof if is_sound {
-    outcome_is_allowed(@bounds, @assumption, @ties, position, reach)
-  }
-
-  proof if not @prune { holds_before(@bounds, @ties, position, depth) }
-  var outcome = winner else panic("no outcome is worth less than the limits allow")
-  outcome.path.push(winner_at)
-  Choice { tied, outcome }
-}
-
-// Makes a later choice on the line, whose outcome is known already. The other moves are searched to
-// see which of them tie, but the one that's played isn't searched again.
-fn Search.recall<G: Game>(
-  self,
-  position: G,
-  player: Player,
-  moves: [G.Move],
-  depth: Depth,
-  take outcome: Outcome,
-  edit work: Work,
-) -> Choice<G.Move> fails Problem {
-  require depth > 0
-  proved require player == position.turn(), 0 <= player < @bounds.player_count
-  proved require moves.size > 0, identical(moves, @ties.in_order(position))
-
-  spec reach = depth + @further
-  spec is_sound =
-    @bounds.hold_for(position, reach) and (old outcome).is_of(@assumption, @ties, position, reach)
-  spec truth = ending(@assumption, @ties, position, reach).scores()
-  spec all = options(@assumption, @ties, position, reach, moves)
-
-  claim work.follows(old work, fails :budget_too_small(_))
-  claim if is_sound and @can_vouch(work) and not fails :budget_too_small(_) {
-    succeeds
-      and identical(result.tied, as_good_as(@assumption, player, truth, all))
-      and result.outcome.is_of(@assumption, @ties, position, reach)
-      and every each in result.tied { each.scores.size == truth.size }
-  }
-
-  aim = @aims.aim_of[player]
-  worth = @aims.worth(aim, outcome.scores)
-  wanted = if @prune { Range { low: worth, high: worth } } else { @bounds.of_aim(aim) }
-  var tied = List<Alternative<G.Move>>()
-  for index, move in moves {
-    invariant work.follows(old work, ran_out: false)
-    invariant if is_sound and @can_vouch(work) {
-      identical(tied, as_good_as(@assumption, player, truth, all[..index]))
-    }
-
-    spec next = ending_after(@assumption, @ties, position, reach, index).scores()
-    proof if is_sound {
-      holds_after(@bounds, @ties, position, reach, index)
-      outcome_is_allowed(@bounds, @assumption, @ties, position.after(move), reach - 1)
-      value_is_worth(@aims, @assumption, player, next)
-      value_is_worth(@aims, @assumption, player, truth)
-    }
-
-    if outcome.path.last() == index {
-      tied.push(Alternative { move, scores: outcome.scores })
-      continue
-    }
-
-    :exact(other) =
-      @probe(work.try_move(position, move), depth - 1, aim, wanted, edit work) else continue
-    if @aims.worth(aim, other.scores) == worth {
-      tied.push(Alternative { move, scores: other.scores })
-    }
-  }
-
-  Choice { tied, outcome }
 }

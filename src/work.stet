@@ -2,9 +2,6 @@
 
 part of lookahead
 
-// The most times that the game may be asked for the position after a move.
-pub type Budget = Int where it >= 0
-
 type Work {
   // A request for a fixed depth has no budget.
   budget: Budget? = none,

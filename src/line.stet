@@ -1,0 +1,328 @@
+// Plays out the expected line, and finds the moves that are tied at each step of it.
+
+part of lookahead
+
+// All the moves that are best for a player's aim, and the outcome of the one that the tie rule
+// picks.
+type Choice<Move: Owned> { tied: List<Alternative<Move>>, outcome: Outcome }
+
+// Plays out the expected line. The search at its first choice finds all the rest of it, so a later
+// step only has to look for ties among the moves that aren't played.
+fn Search.advice<G: Game>(self, game: G, depth: Depth, edit work: Work) -> Advice<G.Move>
+    fails Problem {
+  spec reach = depth + @further
+  spec is_sound = @bounds.hold_for(game, reach)
+
+  claim work.follows(old work, fails :budget_too_small(_))
+  claim if is_sound and @can_vouch(work) and not fails :budget_too_small(_) {
+    succeeds
+      and identical(result.line, line_to_ending(@assumption, @ties, game, reach))
+      and result.scores == ending(@assumption, @ties, game, reach).scores()
+      and identical(result.kingmakers, kingmakers_to_ending(@assumption, @ties, game, reach, 0))
+  }
+
+  claim if succeeds {
+    (@prune or @bounds.hold_for(game, depth))
+      and @bounds.allows(result.scores)
+      and every step in result.line { 0 <= step.player < @bounds.player_count }
+  }
+
+  var position = copy game, line = List<Step<G.Move>>(), kingmakers = List<Kingmaker<G.Move>>()
+  var foreseen: Outcome? = none
+  for step in 0..depth {
+    invariant work.follows(old work, ran_out: false)
+    invariant if is_sound and @can_vouch(work) {
+      @bounds.hold_for(position, reach - step)
+        and identical(
+          ending(@assumption, @ties, position, reach - step),
+          ending(@assumption, @ties, game, reach),
+        )
+        and identical(
+          line + line_to_ending(@assumption, @ties, position, reach - step),
+          line_to_ending(@assumption, @ties, game, reach),
+        )
+    }
+
+    invariant if is_sound and @can_vouch(work) {
+      identical(
+        kingmakers + kingmakers_to_ending(@assumption, @ties, position, reach - step, step),
+        kingmakers_to_ending(@assumption, @ties, game, reach, 0),
+      )
+    }
+
+    invariant if is_sound and @can_vouch(work) and foreseen is some(outcome) {
+      outcome.is_of(@assumption, @ties, position, reach - step)
+    }
+
+    invariant if not @prune and (foreseen is not none or @bounds.hold_for(position, depth - step)) {
+      @bounds.hold_for(game, depth)
+    }
+
+    invariant every earlier in line { 0 <= earlier.player < @bounds.player_count }
+
+    moves = @ties.ordered_moves(position)
+    if moves.is_empty() { break }
+    player = @mover(position)
+    (move, kingmaker) = @play(position, player, moves, depth - step, step, edit foreseen, edit work)
+    if kingmaker is some(found) { kingmakers.push(found) }
+    position = work.try_move(position, move)
+    line.push(Step { player, move })
+  }
+
+  scores = @score(position, edit work)
+  Advice { line, scores, kingmakers, positions_scored: work.positions_scored }
+}
+
+// Returns the move at one step of the line, and a report if that makes the player a kingmaker.
+// `foreseen` is where play leads, once a search has found that, and is moved on past this step.
+fn Search.play<G: Game>(
+  self,
+  position: G,
+  player: Player,
+  moves: [G.Move],
+  depth: Depth,
+  step: Size,
+  edit foreseen: Outcome?,
+  edit work: Work,
+) -> (G.Move, Kingmaker<G.Move>?) fails Problem {
+  require depth > 0
+  proved require player == position.turn(), 0 <= player < @bounds.player_count
+  proved require moves.size > 0, identical(moves, @ties.in_order(position))
+
+  spec reach = depth + @further
+  spec truth = ending(@assumption, @ties, position, reach).scores()
+  spec is_sound = @bounds.hold_for(position, reach)
+    and if old foreseen is some(outcome) { outcome.is_of(@assumption, @ties, position, reach) }
+
+  claim work.follows(old work, fails :budget_too_small(_))
+  claim if is_sound and @can_vouch(work) and not fails :budget_too_small(_) {
+    succeeds
+      and identical(result.0, moves[best_index(@assumption, @ties, position, reach, moves.size)])
+      and identical(
+        if result.1 is some(found) { [found] } else { [] },
+        kingmaker_at(@assumption, @ties, position, reach, step),
+      )
+      and if foreseen is some(outcome) {
+        outcome.is_of(@assumption, @ties, position.after(result.0), reach - 1)
+      }
+  }
+
+  // What follows a forced move is left for the later steps to check.
+  claim if succeeds and not @prune and old foreseen is none {
+    if foreseen is not none or @bounds.hold_for(position.after(result.0), depth - 1) {
+      @bounds.hold_for(position, depth)
+    }
+  }
+
+  // A forced move needs no search.
+  if moves.size == 1 {
+    proof forced_move_affects_nobody(@assumption, @ties, position, reach, step)
+    if edit foreseen is some(outcome) { _ = outcome.path.pop() }
+    return (moves[0], none)
+  }
+
+  var choice = match foreseen.take() {
+    some(outcome) => @recall(position, player, moves, depth, outcome, edit work)
+    none => @choose(position, player, moves, depth, edit work)
+  }
+
+  if @ties is :last_listed { choice.tied.reverse() }
+  proof ties_in_the_games_order(@assumption, @ties, position, reach, truth)
+  kingmaker = find_kingmaker(step, player, choice.outcome.scores, choice.tied)
+  move = moves[choice.outcome.path.pop() else panic("a choice has a move")]
+  foreseen = take choice.outcome
+  (move, kingmaker)
+}
+
+// Makes the first choice on the expected line. No tie is pruned here, since it may make the player
+// a kingmaker.
+fn Search.choose<G: Game>(
+  self,
+  position: G,
+  player: Player,
+  moves: [G.Move],
+  depth: Depth,
+  edit work: Work,
+) -> Choice<G.Move> fails Problem {
+  require depth > 0
+  proved require player == position.turn(), 0 <= player < @bounds.player_count
+  proved require moves.size > 0, identical(moves, @ties.in_order(position))
+
+  spec reach = depth + @further
+  spec is_sound = @bounds.hold_for(position, reach)
+  spec truth = ending(@assumption, @ties, position, reach).scores()
+  spec all = options(@assumption, @ties, position, reach, moves)
+
+  claim work.follows(old work, fails :budget_too_small(_))
+  claim if is_sound and @can_vouch(work) and not fails :budget_too_small(_) {
+    succeeds
+      and identical(result.tied, as_good_as(@assumption, player, truth, all))
+      and result.outcome.is_of(@assumption, @ties, position, reach)
+      and every each in result.tied { each.scores.size == truth.size }
+  }
+
+  claim if succeeds and not @prune { @bounds.hold_for(position, depth) }
+
+  aim = @aims.aim_of[player]
+  var tied = List<Alternative<G.Move>>(), wanted = @bounds.of_aim(aim)
+  var winner: Outcome? = none, winner_at = 0
+  for index, move in moves {
+    invariant work.follows(old work, ran_out: false)
+
+    spec best = best_index(@assumption, @ties, position, reach, index)
+    spec leader = ending_after(@assumption, @ties, position, reach, best).scores()
+
+    invariant if is_sound and @can_vouch(work) {
+      if winner is some(found) {
+        index > 0
+          and winner_at == best
+          and found.is_of(@assumption, @ties, position.after(moves[best]), reach - 1)
+          and wanted.low <= @aims.value(aim, leader)
+      } else {
+        index == 0 and tied.is_empty() and wanted.low == @bounds.of_aim(aim).low
+      }
+    }
+
+    invariant if is_sound and @can_vouch(work) {
+      identical(tied, as_good_as(@assumption, player, leader, all[..index]))
+    }
+
+    invariant if is_sound and @can_vouch(work) {
+      every each in tied { each.scores.size == @bounds.player_count }
+    }
+
+    invariant wanted.high == @bounds.of_aim(aim).high
+    invariant if not @prune {
+      wanted.low == @bounds.of_aim(aim).low and @bounds.hold_after(position, depth, moves, index)
+    }
+
+    spec next = ending_after(@assumption, @ties, position, reach, index).scores()
+    proof if is_sound {
+      ties_after_one_more(@assumption, @ties, position, reach, index)
+      holds_after(@bounds, @ties, position, reach, index)
+      outcome_is_allowed(@bounds, @assumption, @ties, position.after(move), reach - 1)
+      value_is_limited(@bounds, @aims, aim, next)
+      value_is_worth(@aims, @assumption, player, next)
+      leader_is_allowed(@bounds, @assumption, @ties, position, reach, index)
+      value_is_worth(@aims, @assumption, player, leader)
+    }
+
+    spec wins = index == 0 or beats(@assumption, @ties, player, next, leader)
+    prove if is_sound and @can_vouch(work) {
+      best_index(@assumption, @ties, position, reach, index + 1) == if wins { index } else { best }
+    }
+
+    outcome = match @probe(work.try_move(position, move), depth - 1, aim, wanted, edit work) {
+      :exact(found) => found
+      :below => continue
+      :above => {
+        // No game can get here, even with wrong limits.
+        prove false
+        panic("no outcome is worth more than the limits allow")
+      }
+    }
+
+    worth = @aims.worth(aim, outcome.scores)
+    if winner is some(rival) {
+      to_beat = @aims.worth(aim, rival.scores)
+      if worth < to_beat { continue }
+      if worth > to_beat { tied.clear() }
+    }
+
+    prove if is_sound and @can_vouch(work) {
+      outcome.scores == next and (winner?.scores else next) == leader
+    }
+
+    spec gain = @assumption.worth(player, next) - @assumption.worth(player, leader)
+    spec earlier = as_good_as(@assumption, player, leader, all[..index])
+    prove if is_sound and @can_vouch(work) {
+      gain >= 0 and identical(tied, if gain > 0 { [] } else { earlier })
+    }
+
+    prove if is_sound and @can_vouch(work) {
+      identical(Alternative { move, scores: outcome.scores }, all[index])
+    }
+
+    tied.push(Alternative { move, scores: outcome.scores })
+    prove if is_sound and @can_vouch(work) {
+      identical(tied, if gain > 0 { [all[index]] } else { earlier + [all[index]] })
+    }
+
+    if @prune { wanted.low = worth }
+    if winner is some(rival) and not @prefers(player, outcome.scores, rival.scores) { continue }
+    prove if is_sound and @can_vouch(work) { wins }
+    winner = outcome
+    winner_at = index
+  }
+
+  proof if is_sound {
+    outcome_is_allowed(@bounds, @assumption, @ties, position, reach)
+  }
+
+  proof if not @prune { holds_before(@bounds, @ties, position, depth) }
+  var outcome = winner else panic("no outcome is worth less than the limits allow")
+  outcome.path.push(winner_at)
+  Choice { tied, outcome }
+}
+
+// Makes a later choice on the line, whose outcome is known already. The other moves are searched to
+// see which of them tie, but the one that's played isn't searched again.
+fn Search.recall<G: Game>(
+  self,
+  position: G,
+  player: Player,
+  moves: [G.Move],
+  depth: Depth,
+  take outcome: Outcome,
+  edit work: Work,
+) -> Choice<G.Move> fails Problem {
+  require depth > 0
+  proved require player == position.turn(), 0 <= player < @bounds.player_count
+  proved require moves.size > 0, identical(moves, @ties.in_order(position))
+
+  spec reach = depth + @further
+  spec is_sound =
+    @bounds.hold_for(position, reach) and (old outcome).is_of(@assumption, @ties, position, reach)
+  spec truth = ending(@assumption, @ties, position, reach).scores()
+  spec all = options(@assumption, @ties, position, reach, moves)
+
+  claim work.follows(old work, fails :budget_too_small(_))
+  claim if is_sound and @can_vouch(work) and not fails :budget_too_small(_) {
+    succeeds
+      and identical(result.tied, as_good_as(@assumption, player, truth, all))
+      and result.outcome.is_of(@assumption, @ties, position, reach)
+      and every each in result.tied { each.scores.size == truth.size }
+  }
+
+  aim = @aims.aim_of[player]
+  worth = @aims.worth(aim, outcome.scores)
+  wanted = if @prune { Range { low: worth, high: worth } } else { @bounds.of_aim(aim) }
+  var tied = List<Alternative<G.Move>>()
+  for index, move in moves {
+    invariant work.follows(old work, ran_out: false)
+    invariant if is_sound and @can_vouch(work) {
+      identical(tied, as_good_as(@assumption, player, truth, all[..index]))
+    }
+
+    spec next = ending_after(@assumption, @ties, position, reach, index).scores()
+    proof if is_sound {
+      holds_after(@bounds, @ties, position, reach, index)
+      outcome_is_allowed(@bounds, @assumption, @ties, position.after(move), reach - 1)
+      value_is_worth(@aims, @assumption, player, next)
+      value_is_worth(@aims, @assumption, player, truth)
+    }
+
+    if outcome.path.last() == index {
+      tied.push(Alternative { move, scores: outcome.scores })
+      continue
+    }
+
+    :exact(other) =
+      @probe(work.try_move(position, move), depth - 1, aim, wanted, edit work) else continue
+    if @aims.worth(aim, other.scores) == worth {
+      tied.push(Alternative { move, scores: other.scores })
+    }
+  }
+
+  Choice { tied, outcome }
+}
