@@ -40,11 +40,11 @@ fn Search.deepen<G: Game>(
     }
   }
 
-  spec is_sound = every depth: Depth {
+  spec keeps_word = every depth: Depth {
     if may_try(game, greatest_depth, depth) { @bounds.hold_for(game, depth) }
   }
 
-  claim if is_sound and @further == 0 { succeeds or fails :budget_too_small(_) }
+  claim if keeps_word and @further == 0 { succeeds or fails :budget_too_small(_) }
 
   // Depth 0 is nothing to fall back on. It has no move, and would check the starting scores.
   // So depth 1 comes first whatever the round, in case the budget can't finish a whole one.

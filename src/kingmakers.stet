@@ -24,9 +24,9 @@ fn find_kingmaker<Move: Owned + Copy>(
   expected: [Int],
   tied: [Alternative<Move>],
 ) -> Kingmaker<Move>? {
-  spec is_sound = every each in tied { each.scores.size == expected.size }
+  spec sizes_match = every each in tied { each.scores.size == expected.size }
 
-  claim if is_sound {
+  claim if sizes_match {
     identical(
       if result is some(found) { [found] } else { [] },
       report(step, player, expected, tied),
@@ -38,11 +38,11 @@ fn find_kingmaker<Move: Owned + Copy>(
     other => other != player and tied.any(each => each.scores[other] != expected[other])
   )
   prove players == range_list(0, expected.size)
-  prove if is_sound { affected == affected_players(player, expected, tied) }
+  prove if sizes_match { affected == affected_players(player, expected, tied) }
   if affected.is_empty() { return none }
 
   alternatives = tied.filter(each => affected.any(other => each.scores[other] != expected[other]))
-  prove if is_sound {
+  prove if sizes_match {
     every each in tied {
       affected.any(other => each.scores[other] != expected[other])
         == affects_anyone(player, expected, each.scores)

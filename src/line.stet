@@ -11,10 +11,9 @@ type Choice<Move: Owned> { tied: List<Alternative<Move>>, outcome: Outcome }
 fn Search.advice<G: Game>(self, game: G, depth: Depth, edit work: Work) -> Advice<G.Move>
     fails Problem {
   spec reach = depth + @further
-  spec is_sound = @bounds.hold_for(game, reach)
 
   claim work.follows(old work, fails :budget_too_small(_))
-  claim if is_sound and @can_vouch(work) and not fails :budget_too_small(_) {
+  claim if @must_agree(game, depth, work) and not fails :budget_too_small(_) {
     succeeds
       and identical(result.line, line_to_ending(@assumption, @ties, game, reach))
       and result.scores == ending(@assumption, @ties, game, reach).scores()
@@ -31,7 +30,7 @@ fn Search.advice<G: Game>(self, game: G, depth: Depth, edit work: Work) -> Advic
   var foreseen: Outcome? = none
   for step in 0..depth {
     invariant work.follows(old work, ran_out: false)
-    invariant if is_sound and @can_vouch(work) {
+    invariant if @must_agree(game, depth, work) {
       @bounds.hold_for(position, reach - step)
         and identical(
           ending(@assumption, @ties, position, reach - step),
@@ -43,15 +42,15 @@ fn Search.advice<G: Game>(self, game: G, depth: Depth, edit work: Work) -> Advic
         )
     }
 
-    invariant if is_sound and @can_vouch(work) {
+    invariant if @must_agree(game, depth, work) {
       identical(
         kingmakers + kingmakers_to_ending(@assumption, @ties, position, reach - step, step),
         kingmakers_to_ending(@assumption, @ties, game, reach, 0),
       )
     }
 
-    invariant if is_sound and @can_vouch(work) and foreseen is some(outcome) {
-      outcome.is_of(@assumption, @ties, position, reach - step)
+    invariant if @must_agree(game, depth, work) and foreseen is some(outcome) {
+      @leads_to(position, depth - step, outcome)
     }
 
     invariant if not @prune and (foreseen is not none or @bounds.hold_for(position, depth - step)) {
@@ -86,25 +85,22 @@ fn Search.play<G: Game>(
   edit work: Work,
 ) -> (G.Move, Kingmaker<G.Move>?) fails Problem {
   require depth > 0
-  proved require player == position.turn(), 0 <= player < @bounds.player_count
-  proved require moves.size > 0, identical(moves, @ties.in_order(position))
+  proved require @is_turn(position, player, moves)
 
   spec reach = depth + @further
-  spec truth = ending(@assumption, @ties, position, reach).scores()
-  spec is_sound = @bounds.hold_for(position, reach)
-    and if old foreseen is some(outcome) { outcome.is_of(@assumption, @ties, position, reach) }
+  spec foresees_truly = if old foreseen is some(outcome) { @leads_to(position, depth, outcome) }
 
   claim work.follows(old work, fails :budget_too_small(_))
-  claim if is_sound and @can_vouch(work) and not fails :budget_too_small(_) {
+  claim if foresees_truly
+      and @must_agree(position, depth, work)
+      and not fails :budget_too_small(_) {
     succeeds
       and identical(result.0, moves[best_index(@assumption, @ties, position, reach, moves.size)])
       and identical(
         if result.1 is some(found) { [found] } else { [] },
         kingmaker_at(@assumption, @ties, position, reach, step),
       )
-      and if foreseen is some(outcome) {
-        outcome.is_of(@assumption, @ties, position.after(result.0), reach - 1)
-      }
+      and if foreseen is some(outcome) { @leads_to(position.after(result.0), depth - 1, outcome) }
   }
 
   // What follows a forced move is left for the later steps to check.
@@ -127,7 +123,7 @@ fn Search.play<G: Game>(
   }
 
   if @ties is :last_listed { choice.tied.reverse() }
-  proof ties_in_the_games_order(@assumption, @ties, position, reach, truth)
+  proof ties_in_the_games_order(@assumption, @ties, position, reach, @plain_scores(position, depth))
   kingmaker = find_kingmaker(step, player, choice.outcome.scores, choice.tied)
   move = moves[choice.outcome.path.pop() else panic("a choice has a move")]
   foreseen = take choice.outcome
@@ -145,20 +141,14 @@ fn Search.choose<G: Game>(
   edit work: Work,
 ) -> Choice<G.Move> fails Problem {
   require depth > 0
-  proved require player == position.turn(), 0 <= player < @bounds.player_count
-  proved require moves.size > 0, identical(moves, @ties.in_order(position))
+  proved require @is_turn(position, player, moves)
 
   spec reach = depth + @further
-  spec is_sound = @bounds.hold_for(position, reach)
-  spec truth = ending(@assumption, @ties, position, reach).scores()
-  spec all = options(@assumption, @ties, position, reach, moves)
+  spec all = @plain_options(position, depth)
 
   claim work.follows(old work, fails :budget_too_small(_))
-  claim if is_sound and @can_vouch(work) and not fails :budget_too_small(_) {
-    succeeds
-      and identical(result.tied, as_good_as(@assumption, player, truth, all))
-      and result.outcome.is_of(@assumption, @ties, position, reach)
-      and every each in result.tied { each.scores.size == truth.size }
+  claim if @must_agree(position, depth, work) and not fails :budget_too_small(_) {
+    succeeds and @is_true_choice(position, depth, result)
   }
 
   claim if succeeds and not @prune { @bounds.hold_for(position, depth) }
@@ -172,22 +162,22 @@ fn Search.choose<G: Game>(
     spec best = best_index(@assumption, @ties, position, reach, index)
     spec leader = ending_after(@assumption, @ties, position, reach, best).scores()
 
-    invariant if is_sound and @can_vouch(work) {
+    invariant if @must_agree(position, depth, work) {
       if winner is some(found) {
         index > 0
           and winner_at == best
-          and found.is_of(@assumption, @ties, position.after(moves[best]), reach - 1)
+          and @leads_to(position.after(moves[best]), depth - 1, found)
           and wanted.low <= @aims.value(aim, leader)
       } else {
         index == 0 and tied.is_empty() and wanted.low == @bounds.of_aim(aim).low
       }
     }
 
-    invariant if is_sound and @can_vouch(work) {
+    invariant if @must_agree(position, depth, work) {
       identical(tied, as_good_as(@assumption, player, leader, all[..index]))
     }
 
-    invariant if is_sound and @can_vouch(work) {
+    invariant if @must_agree(position, depth, work) {
       every each in tied { each.scores.size == @bounds.player_count }
     }
 
@@ -197,7 +187,7 @@ fn Search.choose<G: Game>(
     }
 
     spec next = ending_after(@assumption, @ties, position, reach, index).scores()
-    proof if is_sound {
+    proof if @can_trust(position, depth) {
       ties_after_one_more(@assumption, @ties, position, reach, index)
       holds_after(@bounds, @ties, position, reach, index)
       outcome_is_allowed(@bounds, @assumption, @ties, position.after(move), reach - 1)
@@ -208,7 +198,7 @@ fn Search.choose<G: Game>(
     }
 
     spec wins = index == 0 or beats(@assumption, @ties, player, next, leader)
-    prove if is_sound and @can_vouch(work) {
+    prove if @must_agree(position, depth, work) {
       best_index(@assumption, @ties, position, reach, index + 1) == if wins { index } else { best }
     }
 
@@ -229,33 +219,33 @@ fn Search.choose<G: Game>(
       if worth > to_beat { tied.clear() }
     }
 
-    prove if is_sound and @can_vouch(work) {
+    prove if @must_agree(position, depth, work) {
       outcome.scores == next and (winner?.scores else next) == leader
     }
 
     spec gain = @assumption.worth(player, next) - @assumption.worth(player, leader)
     spec earlier = as_good_as(@assumption, player, leader, all[..index])
-    prove if is_sound and @can_vouch(work) {
+    prove if @must_agree(position, depth, work) {
       gain >= 0 and identical(tied, if gain > 0 { [] } else { earlier })
     }
 
-    prove if is_sound and @can_vouch(work) {
+    prove if @must_agree(position, depth, work) {
       identical(Alternative { move, scores: outcome.scores }, all[index])
     }
 
     tied.push(Alternative { move, scores: outcome.scores })
-    prove if is_sound and @can_vouch(work) {
+    prove if @must_agree(position, depth, work) {
       identical(tied, if gain > 0 { [all[index]] } else { earlier + [all[index]] })
     }
 
     if @prune { wanted.low = worth }
     if winner is some(rival) and not @prefers(player, outcome.scores, rival.scores) { continue }
-    prove if is_sound and @can_vouch(work) { wins }
+    prove if @must_agree(position, depth, work) { wins }
     winner = outcome
     winner_at = index
   }
 
-  proof if is_sound {
+  proof if @can_trust(position, depth) {
     outcome_is_allowed(@bounds, @assumption, @ties, position, reach)
   }
 
@@ -277,21 +267,18 @@ fn Search.recall<G: Game>(
   edit work: Work,
 ) -> Choice<G.Move> fails Problem {
   require depth > 0
-  proved require player == position.turn(), 0 <= player < @bounds.player_count
-  proved require moves.size > 0, identical(moves, @ties.in_order(position))
+  proved require @is_turn(position, player, moves)
 
   spec reach = depth + @further
-  spec is_sound =
-    @bounds.hold_for(position, reach) and (old outcome).is_of(@assumption, @ties, position, reach)
-  spec truth = ending(@assumption, @ties, position, reach).scores()
-  spec all = options(@assumption, @ties, position, reach, moves)
+  spec foresees_truly = @leads_to(position, depth, old outcome)
+  spec truth = @plain_scores(position, depth)
+  spec all = @plain_options(position, depth)
 
   claim work.follows(old work, fails :budget_too_small(_))
-  claim if is_sound and @can_vouch(work) and not fails :budget_too_small(_) {
-    succeeds
-      and identical(result.tied, as_good_as(@assumption, player, truth, all))
-      and result.outcome.is_of(@assumption, @ties, position, reach)
-      and every each in result.tied { each.scores.size == truth.size }
+  claim if foresees_truly
+      and @must_agree(position, depth, work)
+      and not fails :budget_too_small(_) {
+    succeeds and @is_true_choice(position, depth, result)
   }
 
   aim = @aims.aim_of[player]
@@ -300,12 +287,12 @@ fn Search.recall<G: Game>(
   var tied = List<Alternative<G.Move>>()
   for index, move in moves {
     invariant work.follows(old work, ran_out: false)
-    invariant if is_sound and @can_vouch(work) {
+    invariant if foresees_truly and @must_agree(position, depth, work) {
       identical(tied, as_good_as(@assumption, player, truth, all[..index]))
     }
 
     spec next = ending_after(@assumption, @ties, position, reach, index).scores()
-    proof if is_sound {
+    proof if @can_trust(position, depth) {
       holds_after(@bounds, @ties, position, reach, index)
       outcome_is_allowed(@bounds, @assumption, @ties, position.after(move), reach - 1)
       value_is_worth(@aims, @assumption, player, next)

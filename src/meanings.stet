@@ -96,39 +96,6 @@ spec fn path_to_ending<G: Game>(
     + [best]
 }
 
-// Whether this is where play from a position leads.
-spec fn Outcome.is_of<G: Game>(
-  self,
-  assumption: Assumption,
-  ties: Ties,
-  position: G,
-  depth: Int,
-) -> Bool {
-  @scores == ending(assumption, ties, position, depth).scores()
-    and @path == path_to_ending(assumption, ties, position, depth)
-}
-
-// Whether a verdict tells the truth about an outcome.
-spec fn Verdict.is_true_of(self, scores: [Int], value: Int, window: Range) -> Bool {
-  match self {
-    :exact(found) => found.scores == scores
-    :below => value < window.low
-    :above => value > window.high
-  }
-}
-
-// Whether a verdict could be true of some scores that are within the limits. `range` is what those
-// can be worth.
-spec fn Verdict.is_possible(self, bounds: Bounds, range: Range, window: Range) -> Bool {
-  match self {
-    :exact(found) => bounds.allows(found.scores)
-    :below => range.low < window.low
-    :above => range.high > window.high
-  }
-}
-
-spec fn Range.covers(self, other: Range) -> Bool { @low <= other.low and other.high <= @high }
-
 // Whether the bounds hold after each of the first `count` moves.
 spec fn Bounds.hold_after<G: Game>(
   self,
@@ -150,3 +117,89 @@ spec fn Work.follows(self, earlier: Work, ran_out: Bool) -> Bool {
 
 // Whether what the search has found so far would stand if it looked `further` moves deeper.
 spec fn Search.can_vouch(self, work: Work) -> Bool { @further == 0 or work.saw_only_endings }
+
+// Whether the game keeps its word from a position, as deep as the plain search looks.
+spec fn Search.can_trust<G: Game>(self, position: G, depth: Int) -> Bool {
+  @bounds.hold_for(position, depth + @further)
+}
+
+// Whether a search from a position has to agree with the plain one, given its work so far.
+spec fn Search.must_agree<G: Game>(self, position: G, depth: Int, work: Work) -> Bool {
+  @can_trust(position, depth) and @can_vouch(work)
+}
+
+// Whether a real player is to move in a position, and these are their moves in the rule's order.
+spec fn Search.is_turn<G: Game>(self, position: G, player: Player, moves: [G.Move]) -> Bool {
+  player == position.turn()
+    and 0 <= player < @bounds.player_count
+    and moves.size > 0
+    and identical(moves, @ties.in_order(position))
+}
+
+// The scores that the plain search ends in.
+spec fn Search.plain_scores<G: Game>(self, position: G, depth: Int) -> [Int] {
+  ending(@assumption, @ties, position, depth + @further).scores()
+}
+
+// Whether the plain search ends in this outcome, by the same path.
+spec fn Search.leads_to<G: Game>(self, position: G, depth: Int, outcome: Outcome) -> Bool {
+  outcome.scores == @plain_scores(position, depth)
+    and outcome.path == path_to_ending(@assumption, @ties, position, depth + @further)
+}
+
+// Whether a verdict tells the truth about where the plain search ends.
+spec fn Search.is_true_verdict<G: Game>(
+  self,
+  position: G,
+  depth: Int,
+  aim: Aim,
+  window: Range,
+  verdict: Verdict,
+) -> Bool {
+  match verdict {
+    :exact(outcome) => @leads_to(position, depth, outcome)
+    :below => @aims.value(aim, @plain_scores(position, depth)) < window.low
+    :above => @aims.value(aim, @plain_scores(position, depth)) > window.high
+  }
+}
+
+// Whether an aim's window leaves nothing to be pruned.
+spec fn Search.sees_all(self, aim: Aim, window: Range) -> Bool {
+  not @prune and window.low <= @bounds.of_aim(aim).low and @bounds.of_aim(aim).high <= window.high
+}
+
+// What a verdict shows even of a game that breaks its word. It could be true of some scores within
+// the limits, and if nothing was pruned, the game has kept its word after all.
+spec fn Search.is_checked_verdict<G: Game>(
+  self,
+  position: G,
+  depth: Int,
+  aim: Aim,
+  window: Range,
+  verdict: Verdict,
+) -> Bool {
+  (if @sees_all(aim, window) { @bounds.hold_for(position, depth) }) and match verdict {
+    :exact(outcome) => @bounds.allows(outcome.scores)
+    :below => @bounds.of_aim(aim).low < window.low
+    :above => @bounds.of_aim(aim).high > window.high
+  }
+}
+
+// The mover's options, in the rule's order.
+spec fn Search.plain_options<G: Game>(self, position: G, depth: Int) -> [Alternative<G.Move>] {
+  options(@assumption, @ties, position, depth + @further, @ties.in_order(position))
+}
+
+// Whether a choice has the plain search's outcome, and just the moves that are as good as that.
+spec fn Search.is_true_choice<G: Game>(
+  self,
+  position: G,
+  depth: Int,
+  choice: Choice<G.Move>,
+) -> Bool {
+  scores = @plain_scores(position, depth)
+  all = @plain_options(position, depth)
+  @leads_to(position, depth, choice.outcome)
+    and identical(choice.tied, as_good_as(@assumption, position.turn(), scores, all))
+    and every each in choice.tied { each.scores.size == scores.size }
+}

@@ -86,24 +86,12 @@ fn Search.probe<G: Game>(
 ) -> Verdict fails Problem {
   proved require @aims.has(asker)
 
-  spec reach = depth + @further
-  spec truth = ending(@assumption, @ties, position, reach).scores()
-
   claim work.follows(old work, fails :budget_too_small(_))
-  claim if @bounds.hold_for(position, reach)
-      and @can_vouch(work)
-      and not fails :budget_too_small(_) {
-    succeeds
-      and result.is_true_of(truth, @aims.value(asker, truth), window)
-      and if result is :exact(found) { found.is_of(@assumption, @ties, position, reach) }
+  claim if @must_agree(position, depth, work) and not fails :budget_too_small(_) {
+    succeeds and @is_true_verdict(position, depth, asker, window, result)
   }
 
-  // These two hold even for a game that breaks its word.
-  claim if succeeds { result.is_possible(@bounds, @bounds.of_aim(asker), window) }
-  claim if succeeds and not @prune and window.covers(@bounds.of_aim(asker)) {
-    @bounds.hold_for(position, depth)
-  }
-
+  claim if succeeds { @is_checked_verdict(position, depth, asker, window, result) }
   claim terminates
   decreases (depth, 1)
 
@@ -123,9 +111,9 @@ fn Search.probe<G: Game>(
     return @best_outcome(position, player, moves, depth, window, edit work)
   }
 
-  proof if @bounds.hold_for(position, reach) {
-    outcome_is_allowed(@bounds, @assumption, @ties, position, reach)
-    values_are_limited(@bounds, @aims, asker, aim, truth)
+  proof if @can_trust(position, depth) {
+    outcome_is_allowed(@bounds, @assumption, @ties, position, depth + @further)
+    values_are_limited(@bounds, @aims, asker, aim, @plain_scores(position, depth))
   }
 
   // What's too good for this player leaves too little for the asker, and the other way round.
@@ -149,25 +137,20 @@ fn Search.best_outcome<G: Game>(
   edit work: Work,
 ) -> Verdict fails Problem {
   require depth > 0
-  proved require player == position.turn(), 0 <= player < @bounds.player_count
-  proved require moves.size > 0, identical(moves, @ties.in_order(position))
+  proved require @is_turn(position, player, moves)
 
   spec reach = depth + @further
-  spec is_sound = @bounds.hold_for(position, reach)
-  spec truth = ending(@assumption, @ties, position, reach).scores()
+  spec truth = @plain_scores(position, depth)
+  spec own_aim = @aims.aim_of[player]
 
   claim work.follows(old work, fails :budget_too_small(_))
-  claim if is_sound and @can_vouch(work) and not fails :budget_too_small(_) {
-    succeeds
-      and result.is_true_of(truth, @aims.value(@aims.aim_of[player], truth), window)
-      and if result is :exact(found) { found.is_of(@assumption, @ties, position, reach) }
+  claim if @must_agree(position, depth, work) and not fails :budget_too_small(_) {
+    succeeds and @is_true_verdict(position, depth, own_aim, window, result)
   }
 
-  spec range = @bounds.of_aim(@aims.aim_of[player])
-  spec sees_all = not @prune and window.covers(range)
-
-  claim if succeeds { result.is_possible(@bounds, range, window) }
-  claim if succeeds and sees_all { @bounds.hold_for(position, depth) }
+  claim if succeeds {
+    @is_checked_verdict(position, depth, own_aim, window, result)
+  }
 
   decreases (depth, 0)
 
@@ -188,7 +171,7 @@ fn Search.best_outcome<G: Game>(
 
     // The best so far is what the unpruned search would hold, unless that's below the window.
     invariant wanted.high == window.high, wanted.low >= window.low
-    invariant if is_sound and @can_vouch(work) {
+    invariant if @must_agree(position, depth, work) {
       if best is some(found) {
         index > 0
           and found.scores == leader
@@ -200,23 +183,23 @@ fn Search.best_outcome<G: Game>(
       }
     }
 
-    invariant if is_sound and @can_vouch(work) and best is some(found) {
+    invariant if @must_agree(position, depth, work) and best is some(found) {
       best_at == best_index(@assumption, @ties, position, reach, index)
-        and found.is_of(@assumption, @ties, position.after(moves[best_at]), reach - 1)
+        and @leads_to(position.after(moves[best_at]), depth - 1, found)
     }
 
     invariant if best is some(found) {
       @bounds.allows(found.scores)
     } else {
-      wanted.low == window.low and (index == 0 or range.low < window.low)
+      wanted.low == window.low and (index == 0 or @bounds.of_aim(aim).low < window.low)
     }
 
-    invariant if sees_all {
+    invariant if @sees_all(aim, window) {
       wanted.low == window.low and @bounds.hold_after(position, depth, moves, index)
     }
 
     spec next = ending_after(@assumption, @ties, position, reach, index).scores()
-    proof if is_sound {
+    proof if @can_trust(position, depth) {
       holds_after(@bounds, @ties, position, reach, index)
       outcome_is_allowed(@bounds, @assumption, @ties, position.after(move), reach - 1)
       prove next == ending(@assumption, @ties, position.after(move), reach - 1).scores()
@@ -231,7 +214,7 @@ fn Search.best_outcome<G: Game>(
     }
 
     if wanted.low > ceiling {
-      proof if is_sound and @can_vouch(work) {
+      proof if @must_agree(position, depth, work) {
         outcome_is_allowed(@bounds, @assumption, @ties, position, reach)
         value_is_limited(@bounds, @aims, aim, truth)
         if best is not none {
@@ -261,7 +244,7 @@ fn Search.best_outcome<G: Game>(
     }
   }
 
-  proof if sees_all { holds_before(@bounds, @ties, position, depth) }
+  proof if @sees_all(aim, window) { holds_before(@bounds, @ties, position, depth) }
   var outcome = best else return :below
   outcome.path.push(best_at)
   :exact(outcome)
