@@ -12,7 +12,7 @@ part src/aims, src/ties, src/limits, src/kingmakers
 part src/search, src/line, src/deepening, src/work
 
 // What's proved, and how. None of this is compiled.
-part src/definition, src/laws, src/meanings, src/lemmas
+part src/definition, src/laws, src/meanings, src/invariants, src/lemmas
 
 // Players are numbered from 0, in the order of their scores.
 pub type Player = Int

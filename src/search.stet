@@ -139,17 +139,13 @@ fn Search.best_outcome<G: Game>(
   require depth > 0
   proved require @is_turn(position, player, moves)
 
-  spec reach = depth + @further
-  spec truth = @plain_scores(position, depth)
-  spec own_aim = @aims.aim_of[player]
-
   claim work.follows(old work, fails :budget_too_small(_))
   claim if @must_agree(position, depth, work) and not fails :budget_too_small(_) {
-    succeeds and @is_true_verdict(position, depth, own_aim, window, result)
+    succeeds and @is_true_verdict(position, depth, @aims.aim_of[player], window, result)
   }
 
   claim if succeeds {
-    @is_checked_verdict(position, depth, own_aim, window, result)
+    @is_checked_verdict(position, depth, @aims.aim_of[player], window, result)
   }
 
   decreases (depth, 0)
@@ -160,72 +156,20 @@ fn Search.best_outcome<G: Game>(
   var best: Outcome? = none, best_at = 0, wanted = window
   for index, move in moves {
     invariant work.follows(old work, ran_out: false)
-
-    spec leader = ending_after(
-      @assumption,
-      @ties,
-      position,
-      reach,
-      best_index(@assumption, @ties, position, reach, index),
-    ).scores()
-
-    // The best so far is what the unpruned search would hold, unless that's below the window.
-    invariant wanted.high == window.high, wanted.low >= window.low
+    invariant @has_checked(position, depth, index, best, window, wanted)
     invariant if @must_agree(position, depth, work) {
-      if best is some(found) {
-        index > 0
-          and found.scores == leader
-          and @bounds.allows(found.scores)
-          and @aims.value(aim, leader) >= window.low
-          and wanted.low <= @aims.value(aim, leader) + if @ties.can_overturn(aim) { 0 } else { 1 }
-      } else {
-        wanted.low == window.low and (index == 0 or @aims.value(aim, leader) < window.low)
-      }
+      @has_best_in_window(position, depth, index, best, best_at, window, wanted)
     }
 
-    invariant if @must_agree(position, depth, work) and best is some(found) {
-      best_at == best_index(@assumption, @ties, position, reach, index)
-        and @leads_to(position.after(moves[best_at]), depth - 1, found)
-    }
+    proof @next_move_is_comparable(position, depth, index)
 
-    invariant if best is some(found) {
-      @bounds.allows(found.scores)
-    } else {
-      wanted.low == window.low and (index == 0 or @bounds.of_aim(aim).low < window.low)
-    }
-
-    invariant if @sees_all(aim, window) {
-      wanted.low == window.low and @bounds.hold_after(position, depth, moves, index)
-    }
-
-    spec next = ending_after(@assumption, @ties, position, reach, index).scores()
-    proof if @can_trust(position, depth) {
-      holds_after(@bounds, @ties, position, reach, index)
-      outcome_is_allowed(@bounds, @assumption, @ties, position.after(move), reach - 1)
-      prove next == ending(@assumption, @ties, position.after(move), reach - 1).scores()
-      value_is_limited(@bounds, @aims, aim, next)
-      best_is_highest(@assumption, @ties, position, reach, index, moves.size)
-      outcome_is_allowed(@bounds, @assumption, @ties, position, reach)
-      value_is_worth(@aims, @assumption, player, next)
-      value_is_worth(@aims, @assumption, player, truth)
-      leader_is_allowed(@bounds, @assumption, @ties, position, reach, index)
-      value_is_worth(@aims, @assumption, player, leader)
-      if best is not none { tie_stands(@aims, @ties, player, next, leader) }
-    }
-
+    // Once more is wanted than the limits allow, none of the remaining moves can provide it.
     if wanted.low > ceiling {
-      proof if @must_agree(position, depth, work) {
-        outcome_is_allowed(@bounds, @assumption, @ties, position, reach)
-        value_is_limited(@bounds, @aims, aim, truth)
-        if best is not none {
-          value_is_limited(@bounds, @aims, aim, leader)
-          ceiling_stands(@bounds, @aims, @assumption, @ties, position, reach, index, moves.size)
-        }
-      }
-
+      proof @nothing_beats_the_ceiling(position, depth, index)
       break
     }
 
+    // One move above the window settles it, since the player would choose nothing worse.
     match @probe(work.try_move(position, move), depth - 1, aim, wanted, edit work) {
       :below => {}
       :above => return :above
@@ -237,6 +181,9 @@ fn Search.best_outcome<G: Game>(
         if best is some(rival) and not @prefers(player, outcome.scores, rival.scores) { continue }
         best = outcome
         best_at = index
+
+        // A later move now matters only if it could replace this one. Unless the tie rule might
+        // prefer it, it has to be worth more, and worths are whole numbers, so at least 1 more.
         if @prune {
           wanted.low = if @ties.can_overturn(aim) { worth } else { worth + 1 }
         }

@@ -1,0 +1,152 @@
+// What the search's loops keep true, and the lemmas that carry that from one move to the next. A
+// reader who trusts the prover can skip them.
+
+part of lookahead
+
+// The scores that the plain search ends in if it starts with a given move.
+spec fn Search.scores_after<G: Game>(self, position: G, depth: Int, index: Int) -> [Int] {
+  ending_after(@assumption, @ties, position, depth + @further, index).scores()
+}
+
+// The plain search's choice among the first `count` moves.
+spec fn Search.leader<G: Game>(self, position: G, depth: Int, count: Int) -> Int {
+  best_index(@assumption, @ties, position, depth + @further, count)
+}
+
+spec fn Search.leading_scores<G: Game>(self, position: G, depth: Int, count: Int) -> [Int] {
+  @scores_after(position, depth, @leader(position, depth, count))
+}
+
+// Whether `best_at` is that choice, and `best` is where it leads.
+spec fn Search.is_leader<G: Game>(
+  self,
+  position: G,
+  depth: Int,
+  count: Int,
+  best: Outcome,
+  best_at: Int,
+) -> Bool {
+  moves = @ties.in_order(position)
+  0 < count <= moves.size
+    and best_at == @leader(position, depth, count)
+    and best.scores == @leading_scores(position, depth, count)
+    and @leads_to(position.after(moves[best_at]), depth - 1, best)
+}
+
+// What `best_outcome` knows after `count` moves, even of a game that breaks its word.
+spec fn Search.has_checked<G: Game>(
+  self,
+  position: G,
+  depth: Int,
+  count: Int,
+  best: Outcome?,
+  window: Range,
+  wanted: Range,
+) -> Bool {
+  aim = @aims.aim_of.get(position.turn()) else return false
+  is_possible = if best is some(found) {
+    @bounds.allows(found.scores)
+  } else {
+    wanted.low == window.low and (count == 0 or @bounds.of_aim(aim).low < window.low)
+  }
+
+  is_possible
+    and wanted.high == window.high
+    and wanted.low >= window.low
+    and if @sees_all(aim, window) {
+      wanted.low == window.low
+        and @bounds.hold_after(position, depth, @ties.in_order(position), count)
+    }
+}
+
+// Whether `best_outcome` holds the plain search's choice among `count` moves, unless that's below
+// the window, and still wants every outcome that could replace it.
+spec fn Search.has_best_in_window<G: Game>(
+  self,
+  position: G,
+  depth: Int,
+  count: Int,
+  best: Outcome?,
+  best_at: Int,
+  window: Range,
+  wanted: Range,
+) -> Bool {
+  aim = @aims.aim_of.get(position.turn()) else return false
+  top = @aims.value(aim, @leading_scores(position, depth, count))
+  found = best else return count == 0 or top < window.low
+  @is_leader(position, depth, count, found, best_at)
+    and top >= window.low
+    and wanted.low <= top + if @ties.can_overturn(aim) { 0 } else { 1 }
+}
+
+// The search can weigh the move at `index` against the best of the earlier ones, and will rank them
+// as the plain search does.
+proof fn Search.next_move_is_comparable<G: Game>(self, position: G, depth: Int, index: Int) {
+  require depth > 0, 0 <= index < position.moves().size
+  require 0 <= position.turn() < @bounds.player_count
+
+  spec (player, reach) = (position.turn(), depth + @further)
+  spec aim = @aims.aim_of[player]
+  spec after = position.after(@ties.in_order(position)[index])
+  spec next = @scores_after(position, depth, index)
+  spec leading = @leading_scores(position, depth, index)
+
+  claim if @can_trust(position, depth) {
+    @can_trust(after, depth - 1)
+      and next == @plain_scores(after, depth - 1)
+      and @bounds.allows(next)
+      and @bounds.allows(leading)
+      and @aims.value(aim, next) == @assumption.worth(player, next)
+      and @aims.value(aim, leading) == @assumption.worth(player, leading)
+      and @bounds.of_aim(aim).low <= @aims.value(aim, next) <= @bounds.of_aim(aim).high
+      and @aims.value(aim, next) <= @aims.value(aim, @plain_scores(position, depth))
+      and if not @ties.can_overturn(aim) and @aims.value(aim, next) == @aims.value(aim, leading) {
+        @ties.rank(player, next) == @ties.rank(player, leading)
+      }
+  }
+
+  if @can_trust(position, depth) {
+    holds_after(@bounds, @ties, position, reach, index)
+    outcome_is_allowed(@bounds, @assumption, @ties, after, reach - 1)
+    outcome_is_allowed(@bounds, @assumption, @ties, position, reach)
+    leader_is_allowed(@bounds, @assumption, @ties, position, reach, index)
+    value_is_limited(@bounds, @aims, aim, next)
+    value_is_worth(@aims, @assumption, player, next)
+    value_is_worth(@aims, @assumption, player, leading)
+    value_is_worth(@aims, @assumption, player, @plain_scores(position, depth))
+    best_is_highest(@assumption, @ties, position, reach, index, position.moves().size)
+    tie_stands(@aims, @ties, player, next, leading)
+  }
+}
+
+// No outcome is worth more than the limits allow. So if one of the first `count` moves is worth
+// that much, and the tie rule can't overturn it, it's the plain search's choice.
+proof fn Search.nothing_beats_the_ceiling<G: Game>(self, position: G, depth: Int, count: Int) {
+  require depth > 0, 0 <= count < position.moves().size
+  require 0 <= position.turn() < @bounds.player_count
+
+  spec (reach, move_count) = (depth + @further, position.moves().size)
+  spec aim = @aims.aim_of[position.turn()]
+  spec ceiling = @bounds.of_aim(aim).high
+  spec leading = @leading_scores(position, depth, count)
+  spec is_settled =
+    count > 0 and not @ties.can_overturn(aim) and @aims.value(aim, leading) >= ceiling
+
+  claim if @can_trust(position, depth) {
+    @aims.value(aim, @plain_scores(position, depth)) <= ceiling
+      and @aims.value(aim, leading) <= ceiling
+      and if is_settled {
+        @leader(position, depth, move_count) == @leader(position, depth, count)
+      }
+  }
+
+  if @can_trust(position, depth) {
+    outcome_is_allowed(@bounds, @assumption, @ties, position, reach)
+    leader_is_allowed(@bounds, @assumption, @ties, position, reach, count)
+    value_is_limited(@bounds, @aims, aim, @plain_scores(position, depth))
+    value_is_limited(@bounds, @aims, aim, leading)
+    if is_settled {
+      ceiling_stands(@bounds, @aims, @assumption, @ties, position, reach, count, move_count)
+    }
+  }
+}
