@@ -79,6 +79,40 @@ spec fn Search.has_best_in_window<G: Game>(
     and wanted.low <= top + if @ties.can_overturn(aim) { 0 } else { 1 }
 }
 
+// Those of the first `count` moves that are as good for the mover as the best of them.
+spec fn Search.leading_ties<G: Game>(
+  self,
+  position: G,
+  depth: Int,
+  count: Int,
+) -> [Alternative<G.Move>] {
+  require 0 <= count <= position.moves().size
+
+  seen = @plain_options(position, depth)[..count]
+  as_good_as(@assumption, position.turn(), @leading_scores(position, depth, count), seen)
+}
+
+// Whether `choose` holds the plain search's choice among `count` moves, and all that tie with it,
+// and still wants every outcome that's as good.
+spec fn Search.has_best_and_ties<G: Game>(
+  self,
+  position: G,
+  depth: Int,
+  count: Int,
+  best: Outcome?,
+  best_at: Int,
+  tied: [Alternative<G.Move>],
+  wanted: Range,
+) -> Bool {
+  aim = @aims.aim_of.get(position.turn()) else return false
+  found = best else return count == 0 and tied.is_empty() and wanted.low == @bounds.of_aim(aim).low
+  @is_leader(position, depth, count, found, best_at)
+    and wanted.low <= @aims.value(aim, found.scores)
+    and found.scores.size == @bounds.player_count
+    and identical(tied, @leading_ties(position, depth, count))
+    and every each in tied { each.scores.size == @bounds.player_count }
+}
+
 // The search can weigh the move at `index` against the best of the earlier ones, and will rank them
 // as the plain search does.
 proof fn Search.next_move_is_comparable<G: Game>(self, position: G, depth: Int, index: Int) {
@@ -90,16 +124,19 @@ proof fn Search.next_move_is_comparable<G: Game>(self, position: G, depth: Int, 
   spec after = position.after(@ties.in_order(position)[index])
   spec next = @scores_after(position, depth, index)
   spec leading = @leading_scores(position, depth, index)
+  spec truth = @plain_scores(position, depth)
 
   claim if @can_trust(position, depth) {
     @can_trust(after, depth - 1)
       and next == @plain_scores(after, depth - 1)
       and @bounds.allows(next)
       and @bounds.allows(leading)
+      and @bounds.allows(truth)
       and @aims.value(aim, next) == @assumption.worth(player, next)
       and @aims.value(aim, leading) == @assumption.worth(player, leading)
       and @bounds.of_aim(aim).low <= @aims.value(aim, next) <= @bounds.of_aim(aim).high
-      and @aims.value(aim, next) <= @aims.value(aim, @plain_scores(position, depth))
+      and @aims.value(aim, truth) == @assumption.worth(player, truth)
+      and @aims.value(aim, next) <= @aims.value(aim, truth)
       and if not @ties.can_overturn(aim) and @aims.value(aim, next) == @aims.value(aim, leading) {
         @ties.rank(player, next) == @ties.rank(player, leading)
       }
@@ -113,7 +150,7 @@ proof fn Search.next_move_is_comparable<G: Game>(self, position: G, depth: Int, 
     value_is_limited(@bounds, @aims, aim, next)
     value_is_worth(@aims, @assumption, player, next)
     value_is_worth(@aims, @assumption, player, leading)
-    value_is_worth(@aims, @assumption, player, @plain_scores(position, depth))
+    value_is_worth(@aims, @assumption, player, truth)
     best_is_highest(@assumption, @ties, position, reach, index, position.moves().size)
     tie_stands(@aims, @ties, player, next, leading)
   }
@@ -149,4 +186,40 @@ proof fn Search.nothing_beats_the_ceiling<G: Game>(self, position: G, depth: Int
       ceiling_stands(@bounds, @aims, @assumption, @ties, position, reach, count, move_count)
     }
   }
+}
+
+// The move at `index` replaces the ties if it's better than they are, and joins them if it's as
+// good.
+proof fn Search.next_move_joins_the_ties<G: Game>(self, position: G, depth: Int, index: Int) {
+  require depth > 0, 0 <= index < position.moves().size
+
+  spec (player, all) = (position.turn(), @plain_options(position, depth))
+  spec next = @scores_after(position, depth, index)
+  spec leading = @leading_scores(position, depth, index)
+  spec gain = @assumption.worth(player, next) - @assumption.worth(player, leading)
+  spec wins = index == 0 or beats(@assumption, @ties, player, next, leading)
+  spec earlier = @leading_ties(position, depth, index)
+
+  claim @leader(position, depth, index + 1)
+    == if wins { index } else { @leader(position, depth, index) }
+  claim identical(all[index], Alternative { move: @ties.in_order(position)[index], scores: next })
+  claim identical(
+    @leading_ties(position, depth, index + 1),
+    if gain > 0 { [all[index]] } else if gain == 0 { earlier + [all[index]] } else { earlier },
+  )
+
+  prove every at in 0..index {
+    @assumption.worth(player, all[at].scores) <= @assumption.worth(player, leading)
+  } by {
+    best_is_highest(@assumption, @ties, position, depth + @further, at, index)
+  }
+
+  one_more_option(
+    @assumption,
+    player,
+    leading,
+    @leading_scores(position, depth, index + 1),
+    all,
+    index,
+  )
 }

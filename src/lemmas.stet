@@ -195,51 +195,6 @@ proof fn best_is_highest<G: Game>(
   }
 }
 
-// How the moves that are tied for best change when one more is weighed.
-proof fn ties_after_one_more<G: Game>(
-  assumption: Assumption,
-  ties: Ties,
-  position: G,
-  depth: Int,
-  index: Int,
-) {
-  require depth > 0, 0 <= index < position.moves().size
-
-  spec player = position.turn()
-  spec all = options(assumption, ties, position, depth, ties.in_order(position))
-  spec next = ending_after(assumption, ties, position, depth, index).scores()
-  spec leader = ending_after(
-    assumption,
-    ties,
-    position,
-    depth,
-    best_index(assumption, ties, position, depth, index),
-  ).scores()
-  spec new_leader = ending_after(
-    assumption,
-    ties,
-    position,
-    depth,
-    best_index(assumption, ties, position, depth, index + 1),
-  ).scores()
-  spec gain = assumption.worth(player, next) - assumption.worth(player, leader)
-  spec earlier = as_good_as(assumption, player, leader, all[..index])
-
-  claim identical(all[index], Alternative { move: ties.in_order(position)[index], scores: next })
-  claim identical(
-    as_good_as(assumption, player, new_leader, all[..index + 1]),
-    if gain > 0 { [all[index]] } else if gain == 0 { earlier + [all[index]] } else { earlier },
-  )
-
-  prove every at in 0..index {
-    assumption.worth(player, all[at].scores) <= assumption.worth(player, leader)
-  } by {
-    best_is_highest(assumption, ties, position, depth, at, index)
-  }
-
-  one_more_option(assumption, player, leader, new_leader, all, index)
-}
-
 proof fn one_more_option<Move: Owned + Copy>(
   assumption: Assumption,
   player: Player,

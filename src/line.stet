@@ -143,9 +143,6 @@ fn Search.choose<G: Game>(
   require depth > 0
   proved require @is_turn(position, player, moves)
 
-  spec reach = depth + @further
-  spec all = @plain_options(position, depth)
-
   claim work.follows(old work, fails :budget_too_small(_))
   claim if @must_agree(position, depth, work) and not fails :budget_too_small(_) {
     succeeds and @is_true_choice(position, depth, result)
@@ -155,52 +152,19 @@ fn Search.choose<G: Game>(
 
   aim = @aims.aim_of[player]
   var tied = List<Alternative<G.Move>>(), wanted = @bounds.of_aim(aim)
-  var winner: Outcome? = none, winner_at = 0
+  var best: Outcome? = none, best_at = 0
   for index, move in moves {
-    invariant work.follows(old work, ran_out: false)
-
-    spec best = best_index(@assumption, @ties, position, reach, index)
-    spec leader = ending_after(@assumption, @ties, position, reach, best).scores()
-
-    invariant if @must_agree(position, depth, work) {
-      if winner is some(found) {
-        index > 0
-          and winner_at == best
-          and @leads_to(position.after(moves[best]), depth - 1, found)
-          and wanted.low <= @aims.value(aim, leader)
-      } else {
-        index == 0 and tied.is_empty() and wanted.low == @bounds.of_aim(aim).low
-      }
-    }
-
-    invariant if @must_agree(position, depth, work) {
-      identical(tied, as_good_as(@assumption, player, leader, all[..index]))
-    }
-
-    invariant if @must_agree(position, depth, work) {
-      every each in tied { each.scores.size == @bounds.player_count }
-    }
-
-    invariant wanted.high == @bounds.of_aim(aim).high
+    invariant work.follows(old work, ran_out: false), wanted.high == @bounds.of_aim(aim).high
     invariant if not @prune {
-      wanted.low == @bounds.of_aim(aim).low and @bounds.hold_after(position, depth, moves, index)
+      @sees_all(aim, wanted) and @bounds.hold_after(position, depth, moves, index)
     }
 
-    spec next = ending_after(@assumption, @ties, position, reach, index).scores()
-    proof if @can_trust(position, depth) {
-      ties_after_one_more(@assumption, @ties, position, reach, index)
-      holds_after(@bounds, @ties, position, reach, index)
-      outcome_is_allowed(@bounds, @assumption, @ties, position.after(move), reach - 1)
-      value_is_limited(@bounds, @aims, aim, next)
-      value_is_worth(@aims, @assumption, player, next)
-      leader_is_allowed(@bounds, @assumption, @ties, position, reach, index)
-      value_is_worth(@aims, @assumption, player, leader)
+    invariant if @must_agree(position, depth, work) {
+      @has_best_and_ties(position, depth, index, best, best_at, tied, wanted)
     }
 
-    spec wins = index == 0 or beats(@assumption, @ties, player, next, leader)
-    prove if @must_agree(position, depth, work) {
-      best_index(@assumption, @ties, position, reach, index + 1) == if wins { index } else { best }
-    }
+    proof @next_move_is_comparable(position, depth, index)
+    proof @next_move_joins_the_ties(position, depth, index)
 
     outcome = match @probe(work.try_move(position, move), depth - 1, aim, wanted, edit work) {
       :exact(found) => found
@@ -213,45 +177,22 @@ fn Search.choose<G: Game>(
     }
 
     worth = @aims.worth(aim, outcome.scores)
-    if winner is some(rival) {
+    if best is some(rival) {
       to_beat = @aims.worth(aim, rival.scores)
       if worth < to_beat { continue }
       if worth > to_beat { tied.clear() }
     }
 
-    prove if @must_agree(position, depth, work) {
-      outcome.scores == next and (winner?.scores else next) == leader
-    }
-
-    spec gain = @assumption.worth(player, next) - @assumption.worth(player, leader)
-    spec earlier = as_good_as(@assumption, player, leader, all[..index])
-    prove if @must_agree(position, depth, work) {
-      gain >= 0 and identical(tied, if gain > 0 { [] } else { earlier })
-    }
-
-    prove if @must_agree(position, depth, work) {
-      identical(Alternative { move, scores: outcome.scores }, all[index])
-    }
-
     tied.push(Alternative { move, scores: outcome.scores })
-    prove if @must_agree(position, depth, work) {
-      identical(tied, if gain > 0 { [all[index]] } else { earlier + [all[index]] })
-    }
-
     if @prune { wanted.low = worth }
-    if winner is some(rival) and not @prefers(player, outcome.scores, rival.scores) { continue }
-    prove if @must_agree(position, depth, work) { wins }
-    winner = outcome
-    winner_at = index
-  }
-
-  proof if @can_trust(position, depth) {
-    outcome_is_allowed(@bounds, @assumption, @ties, position, reach)
+    if best is some(rival) and not @prefers(player, outcome.scores, rival.scores) { continue }
+    best = outcome
+    best_at = index
   }
 
   proof if not @prune { holds_before(@bounds, @ties, position, depth) }
-  var outcome = winner else panic("no outcome is worth less than the limits allow")
-  outcome.path.push(winner_at)
+  var outcome = best else panic("no outcome is worth less than the limits allow")
+  outcome.path.push(best_at)
   Choice { tied, outcome }
 }
 
@@ -269,7 +210,6 @@ fn Search.recall<G: Game>(
   require depth > 0
   proved require @is_turn(position, player, moves)
 
-  spec reach = depth + @further
   spec foresees_truly = @leads_to(position, depth, old outcome)
   spec truth = @plain_scores(position, depth)
   spec all = @plain_options(position, depth)
@@ -291,13 +231,7 @@ fn Search.recall<G: Game>(
       identical(tied, as_good_as(@assumption, player, truth, all[..index]))
     }
 
-    spec next = ending_after(@assumption, @ties, position, reach, index).scores()
-    proof if @can_trust(position, depth) {
-      holds_after(@bounds, @ties, position, reach, index)
-      outcome_is_allowed(@bounds, @assumption, @ties, position.after(move), reach - 1)
-      value_is_worth(@aims, @assumption, player, next)
-      value_is_worth(@aims, @assumption, player, truth)
-    }
+    proof @next_move_is_comparable(position, depth, index)
 
     if outcome.path.last() == index {
       tied.push(Alternative { move, scores: outcome.scores })
