@@ -104,10 +104,7 @@ pub fn advise<G: Game>(
 
   // A valid request is never refused, and gets the answer that src/definition.stet defines.
   claim if is_valid and keeps_its_word(game, depth) {
-    succeeds
-      and identical(result.line, line_to_ending(assumption, ties, game, depth))
-      and result.scores == ending(assumption, ties, game, depth).scores()
-      and identical(result.kingmakers, kingmakers_to_ending(assumption, ties, game, depth, 0))
+    succeeds and is_advice_for(result, assumption, ties, game, depth)
   }
 
   claim if not is_valid { fails }

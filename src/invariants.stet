@@ -113,6 +113,35 @@ spec fn Search.has_best_and_ties<G: Game>(
     and every each in tied { each.scores.size == @bounds.player_count }
 }
 
+// Whether `advice` has followed the plain search for `step` moves, so that what it has found and
+// what's left to find from `position` make up that search's answer.
+spec fn Search.has_played<G: Game>(
+  self,
+  game: G,
+  depth: Int,
+  step: Int,
+  position: G,
+  line: [Step<G.Move>],
+  kingmakers: [Kingmaker<G.Move>],
+  foreseen: Outcome?,
+) -> Bool {
+  (whole, left) = (depth + @further, depth + @further - step)
+  @can_trust(position, depth - step)
+    and identical(
+      ending(@assumption, @ties, position, left),
+      ending(@assumption, @ties, game, whole),
+    )
+    and identical(
+      line + line_to_ending(@assumption, @ties, position, left),
+      line_to_ending(@assumption, @ties, game, whole),
+    )
+    and identical(
+      kingmakers + kingmakers_to_ending(@assumption, @ties, position, left, step),
+      kingmakers_to_ending(@assumption, @ties, game, whole, 0),
+    )
+    and if foreseen is some(outcome) { @leads_to(position, depth - step, outcome) }
+}
+
 // The search can weigh the move at `index` against the best of the earlier ones, and will rank them
 // as the plain search does.
 proof fn Search.next_move_is_comparable<G: Game>(self, position: G, depth: Int, index: Int) {

@@ -10,14 +10,9 @@ type Choice<Move: Owned> { tied: List<Alternative<Move>>, outcome: Outcome }
 // step only has to look for ties among the moves that aren't played.
 fn Search.advice<G: Game>(self, game: G, depth: Depth, edit work: Work) -> Advice<G.Move>
     fails Problem {
-  spec reach = depth + @further
-
   claim work.follows(old work, fails :budget_too_small(_))
   claim if @must_agree(game, depth, work) and not fails :budget_too_small(_) {
-    succeeds
-      and identical(result.line, line_to_ending(@assumption, @ties, game, reach))
-      and result.scores == ending(@assumption, @ties, game, reach).scores()
-      and identical(result.kingmakers, kingmakers_to_ending(@assumption, @ties, game, reach, 0))
+    succeeds and is_advice_for(result, @assumption, @ties, game, depth + @further)
   }
 
   claim if succeeds {
@@ -31,26 +26,7 @@ fn Search.advice<G: Game>(self, game: G, depth: Depth, edit work: Work) -> Advic
   for step in 0..depth {
     invariant work.follows(old work, ran_out: false)
     invariant if @must_agree(game, depth, work) {
-      @bounds.hold_for(position, reach - step)
-        and identical(
-          ending(@assumption, @ties, position, reach - step),
-          ending(@assumption, @ties, game, reach),
-        )
-        and identical(
-          line + line_to_ending(@assumption, @ties, position, reach - step),
-          line_to_ending(@assumption, @ties, game, reach),
-        )
-    }
-
-    invariant if @must_agree(game, depth, work) {
-      identical(
-        kingmakers + kingmakers_to_ending(@assumption, @ties, position, reach - step, step),
-        kingmakers_to_ending(@assumption, @ties, game, reach, 0),
-      )
-    }
-
-    invariant if @must_agree(game, depth, work) and foreseen is some(outcome) {
-      @leads_to(position, depth - step, outcome)
+      @has_played(game, depth, step, position, line, kingmakers, foreseen)
     }
 
     invariant if not @prune and (foreseen is not none or @bounds.hold_for(position, depth - step)) {
