@@ -127,7 +127,11 @@ pub fn advise<G: Game>(
   search = Search(game, assumption, ties, prune)
   proof bounds_hold(search.bounds, game.limits(), game, depth)
   var work = Work {}
-  search.advice(game, depth, edit work)
+  search.advice(game, depth, edit work) catch OutOfBudget(_) {
+    // No game can get here.
+    prove false
+    panic("a search with no budget can't run out")
+  }
 }
 
 // The most times that the game may be asked for the position after a move.

@@ -50,7 +50,10 @@ fn Search.deepen<G: Game>(
   // So depth 1 comes first whatever the round, in case the budget can't finish a whole one.
   var depth: Depth = if greatest_depth == 0 or game.moves().is_empty() { 0 } else { 1 }
   var work = Work { budget, saw_only_endings: true }
-  var advice = @advice(game, depth, edit work)
+  var advice = @advice(game, depth, edit work) catch OutOfBudget(_) {
+    fail :budget_too_small(budget)
+  }
+
   while not work.saw_only_endings and depth != greatest_depth {
     decreases Int.max_value() - depth
     invariant work.budget == budget, may_try(game, greatest_depth, depth)
@@ -64,7 +67,7 @@ fn Search.deepen<G: Game>(
 
     next = next_depth(depth, round, greatest_depth)
     work = Work { budget, moves_tried: work.moves_tried, saw_only_endings: true }
-    advice = @advice(game, next, edit work) catch :budget_too_small(_) {
+    advice = @advice(game, next, edit work) catch OutOfBudget(_) {
       return DeepestAdvice { advice, depth, moves_tried: work.moves_tried, stop: :out_of_budget }
     }
 

@@ -9,9 +9,9 @@ type Choice<Move: Owned> { tied: List<Alternative<Move>>, outcome: Outcome }
 // Plays out the expected line. The search at its first choice finds all the rest of it, so a later
 // step only has to look for ties among the moves that aren't played.
 fn Search.advice<G: Game>(self, game: G, depth: Depth, edit work: Work) -> Advice<G.Move>
-    fails Problem {
-  claim work.follows(old work, fails :budget_too_small(_))
-  claim if @must_agree(game, depth, work) and not fails :budget_too_small(_) {
+    fails Problem | OutOfBudget {
+  claim work.follows(old work, fails OutOfBudget(_))
+  claim if @must_agree(game, depth, work) and not fails OutOfBudget(_) {
     succeeds and is_advice_for(result, @assumption, @ties, game, depth + @further)
   }
 
@@ -59,17 +59,15 @@ fn Search.play<G: Game>(
   step: Size,
   edit foreseen: Outcome?,
   edit work: Work,
-) -> (G.Move, Kingmaker<G.Move>?) fails Problem {
+) -> (G.Move, Kingmaker<G.Move>?) fails Problem | OutOfBudget {
   require depth > 0
   proved require @is_turn(position, player, moves)
 
   spec reach = depth + @further
   spec foresees_truly = if old foreseen is some(outcome) { @leads_to(position, depth, outcome) }
 
-  claim work.follows(old work, fails :budget_too_small(_))
-  claim if foresees_truly
-      and @must_agree(position, depth, work)
-      and not fails :budget_too_small(_) {
+  claim work.follows(old work, fails OutOfBudget(_))
+  claim if foresees_truly and @must_agree(position, depth, work) and not fails OutOfBudget(_) {
     succeeds
       and identical(result.0, moves[best_index(@assumption, @ties, position, reach, moves.size)])
       and identical(
@@ -115,12 +113,12 @@ fn Search.choose<G: Game>(
   moves: [G.Move],
   depth: Depth,
   edit work: Work,
-) -> Choice<G.Move> fails Problem {
+) -> Choice<G.Move> fails Problem | OutOfBudget {
   require depth > 0
   proved require @is_turn(position, player, moves)
 
-  claim work.follows(old work, fails :budget_too_small(_))
-  claim if @must_agree(position, depth, work) and not fails :budget_too_small(_) {
+  claim work.follows(old work, fails OutOfBudget(_))
+  claim if @must_agree(position, depth, work) and not fails OutOfBudget(_) {
     succeeds and @is_true_choice(position, depth, result)
   }
 
@@ -182,7 +180,7 @@ fn Search.recall<G: Game>(
   depth: Depth,
   take outcome: Outcome,
   edit work: Work,
-) -> Choice<G.Move> fails Problem {
+) -> Choice<G.Move> fails Problem | OutOfBudget {
   require depth > 0
   proved require @is_turn(position, player, moves)
 
@@ -190,10 +188,8 @@ fn Search.recall<G: Game>(
   spec truth = @plain_scores(position, depth)
   spec all = @plain_options(position, depth)
 
-  claim work.follows(old work, fails :budget_too_small(_))
-  claim if foresees_truly
-      and @must_agree(position, depth, work)
-      and not fails :budget_too_small(_) {
+  claim work.follows(old work, fails OutOfBudget(_))
+  claim if foresees_truly and @must_agree(position, depth, work) and not fails OutOfBudget(_) {
     succeeds and @is_true_choice(position, depth, result)
   }
 

@@ -83,11 +83,11 @@ fn Search.probe<G: Game>(
   asker: Aim,
   window: Range,
   edit work: Work,
-) -> Verdict fails Problem {
+) -> Verdict fails Problem | OutOfBudget {
   proved require @aims.has(asker)
 
-  claim work.follows(old work, fails :budget_too_small(_))
-  claim if @must_agree(position, depth, work) and not fails :budget_too_small(_) {
+  claim work.follows(old work, fails OutOfBudget(_))
+  claim if @must_agree(position, depth, work) and not fails OutOfBudget(_) {
     succeeds and @is_true_verdict(position, depth, asker, window, result)
   }
 
@@ -135,12 +135,12 @@ fn Search.best_outcome<G: Game>(
   depth: Depth,
   window: Range,
   edit work: Work,
-) -> Verdict fails Problem {
+) -> Verdict fails Problem | OutOfBudget {
   require depth > 0
   proved require @is_turn(position, player, moves)
 
-  claim work.follows(old work, fails :budget_too_small(_))
-  claim if @must_agree(position, depth, work) and not fails :budget_too_small(_) {
+  claim work.follows(old work, fails OutOfBudget(_))
+  claim if @must_agree(position, depth, work) and not fails OutOfBudget(_) {
     succeeds and @is_true_verdict(position, depth, @aims.aim_of[player], window, result)
   }
 

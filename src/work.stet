@@ -16,9 +16,13 @@ type Work {
 }
   claim if @budget is some(budget) { @moves_tried <= budget }
 
+// Ends a search that the budget can't finish. No caller sees it, since `Search.deepen` answers from
+// an earlier search, or fails with `:budget_too_small` if there was none.
+type OutOfBudget {}
+
 // Every move that's tried goes through here, so that none escapes the budget.
-fn Work.try_move<G: Game>(edit self, position: G, move: G.Move) -> G fails Problem {
-  if @budget is some(budget) and @moves_tried >= budget { fail :budget_too_small(budget) }
+fn Work.try_move<G: Game>(edit self, position: G, move: G.Move) -> G fails OutOfBudget {
+  if @budget is some(budget) and @moves_tried >= budget { fail OutOfBudget {} }
   @moves_tried += 1
   position.after(move)
 }
