@@ -126,7 +126,7 @@ pub fn advise<G: Game>(
 
   search = Search(game, assumption, ties, prune)
   proof bounds_hold(search.bounds, game.limits(), game, depth)
-  var work = Work {}
+  var work = Work.at_fixed_depth()
   search.advice(game, depth, edit work) catch OutOfBudget(_) {
     // No game can get here.
     prove false

@@ -16,6 +16,7 @@ spec fn may_try<G: Game>(game: G, greatest_depth: Int, depth: Int) -> Bool {
   if stops_at(game, greatest_depth) { depth == 0 } else { 1 <= depth <= greatest_depth }
 }
 
+// Searches to the end of each round in turn, and answers from the last search that it finished.
 fn Search.deepen<G: Game>(
   self,
   game: G,
@@ -35,7 +36,7 @@ fn Search.deepen<G: Game>(
 
   // The advice is that of the reported depth, and if it's final, that of any greater depth too.
   claim if succeeds and (@further == 0 or result.stop is :final) {
-    if @bounds.hold_for(game, result.depth + @further) {
+    if @can_trust(game, result.depth) {
       is_advice_for(result.advice, @assumption, @ties, game, result.depth + @further)
     }
   }
@@ -49,24 +50,25 @@ fn Search.deepen<G: Game>(
   // Depth 0 is nothing to fall back on. It has no move, and would check the starting scores.
   // So depth 1 comes first whatever the round, in case the budget can't finish a whole one.
   var depth: Depth = if greatest_depth == 0 or game.moves().is_empty() { 0 } else { 1 }
-  var work = Work { budget, saw_only_endings: true }
+  var work = Work.within(budget)
   var advice = @advice(game, depth, edit work) catch OutOfBudget(_) {
     fail :budget_too_small(budget)
   }
 
-  while not work.saw_only_endings and depth != greatest_depth {
-    decreases Int.max_value() - depth
-    invariant work.budget == budget, may_try(game, greatest_depth, depth)
-    invariant work.saw_only_endings or depth == greatest_depth or depth > 0
+  while work.coverage is :cut_short and depth < greatest_depth {
+    decreases greatest_depth - depth
+    invariant work.budget == budget, work.coverage is not :unasked
+    invariant may_try(game, greatest_depth, depth)
+    invariant if game.moves().is_empty() { work.coverage is :only_endings }
     invariant depth % round == 0 or depth == 1 or depth == greatest_depth
 
     // The advice in hand is always that of the last search that was finished.
-    invariant if @can_vouch(work) and @bounds.hold_for(game, depth + @further) {
+    invariant if @must_agree(game, depth, work) {
       is_advice_for(advice, @assumption, @ties, game, depth + @further)
     }
 
     next = next_depth(depth, round, greatest_depth)
-    work = Work { budget, moves_tried: work.moves_tried, saw_only_endings: true }
+    work.start_next_search()
     advice = @advice(game, next, edit work) catch OutOfBudget(_) {
       return DeepestAdvice { advice, depth, moves_tried: work.moves_tried, stop: :out_of_budget }
     }
@@ -74,7 +76,7 @@ fn Search.deepen<G: Game>(
     depth = next
   }
 
-  stop: Stop = if work.saw_only_endings { :final } else { :greatest_depth }
+  stop: Stop = if work.coverage is :only_endings { :final } else { :greatest_depth }
   DeepestAdvice { advice, depth, moves_tried: work.moves_tried, stop }
 }
 

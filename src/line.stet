@@ -21,6 +21,9 @@ fn Search.advice<G: Game>(self, game: G, depth: Depth, edit work: Work) -> Advic
       and every step in result.line { 0 <= step.player < @bounds.player_count }
   }
 
+  // There's nothing to cut short in a game that's over.
+  claim if game.moves().is_empty() { work.coverage == old work.coverage }
+
   var position = copy game, line = List<Step<G.Move>>(), kingmakers = List<Kingmaker<G.Move>>()
   var foreseen: Outcome? = none
   for step in 0..depth {
@@ -31,6 +34,10 @@ fn Search.advice<G: Game>(self, game: G, depth: Depth, edit work: Work) -> Advic
 
     invariant if not @prune and (foreseen is not none or @bounds.hold_for(position, depth - step)) {
       @bounds.hold_for(game, depth)
+    }
+
+    invariant if game.moves().is_empty() {
+      identical(position, game) and work.coverage == old work.coverage
     }
 
     invariant every earlier in line { 0 <= earlier.player < @bounds.player_count }

@@ -111,12 +111,15 @@ spec fn Bounds.hold_after<G: Game>(
 // it has tried all the moves that it may.
 spec fn Work.follows(self, earlier: Work, ran_out: Bool) -> Bool {
   @budget == earlier.budget
-    and (earlier.saw_only_endings or not @saw_only_endings)
+    and (@coverage == earlier.coverage
+      or (earlier.coverage is :only_endings and @coverage is :cut_short))
     and if ran_out { @budget is some(budget) and @moves_tried == budget }
 }
 
 // Whether what the search has found so far would stand if it looked `further` moves deeper.
-spec fn Search.can_vouch(self, work: Work) -> Bool { @further == 0 or work.saw_only_endings }
+spec fn Search.can_vouch(self, work: Work) -> Bool {
+  @further == 0 or work.coverage is :only_endings
+}
 
 // Whether the game keeps its word from a position, as deep as the plain search looks.
 spec fn Search.can_trust<G: Game>(self, position: G, depth: Int) -> Bool {

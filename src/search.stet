@@ -58,8 +58,7 @@ fn Search.mover<G: Game>(self, position: G) -> Player fails Problem {
 
 // Without `inline`, the benchmark runs 4% more instructions.
 inline fn Search.score<G: Game>(self, position: G, edit work: Work) -> List<Int> fails Problem {
-  work.positions_scored += 1
-  if work.saw_only_endings { work.saw_only_endings = position.moves().is_empty() }
+  work.note_scored(position)
   scores = position.scores()
   @bounds.check(scores)
   scores
