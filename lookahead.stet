@@ -6,7 +6,7 @@
 pub module
 
 // What a request declares, and what's reported about ties.
-part src/aims, src/ties, src/limits, src/kingmakers
+part src/aims, src/ties, src/limits, src/checks, src/kingmakers
 
 // The search.
 part src/search, src/line, src/deepening, src/work

@@ -45,7 +45,7 @@ fn Search.new<G: Game>(game: G, assumption: Assumption, ties: Ties, prune: Bool)
 
   player_count = game.scores().size
   ties.check(player_count)
-  aims = Aims(assumption.stances(player_count))
+  aims = Aims(assumption.checked_stances(player_count))
   bounds = Bounds(game.limits(), player_count)
   Search { bounds, assumption: proof_only(assumption), aims, ties, prune }
 }

@@ -13,10 +13,6 @@ pub type Ties =
   // The move that your function ranks highest, given who's moving and the scores that it ends in.
   | ranked_by(fn(Player, [Int]) -> Int)
 
-fn Ties.check(self, player_count: Size) fails Problem {
-  if self is :help(player) | :hurt(player) { check_player(player, player_count) }
-}
-
 // Whether the rule prefers one outcome to an equally good one that was found earlier.
 fn Ties.prefers(self, mover: Player, later: [Int], earlier: [Int]) -> Bool {
   claim result == (@rank(mover, later) > @rank(mover, earlier))
