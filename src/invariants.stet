@@ -180,7 +180,7 @@ proof fn Search.next_move_is_comparable<G: Game>(self, position: G, depth: Int, 
     value_is_worth(@aims, @assumption, player, next)
     value_is_worth(@aims, @assumption, player, leading)
     value_is_worth(@aims, @assumption, player, truth)
-    best_is_highest(@assumption, @ties, position, reach, index, position.moves().size)
+    ties_follow_the_rule(@assumption, @ties, position, reach, index, position.moves().size)
     tie_stands(@aims, @ties, player, next, leading)
   }
 }
@@ -240,7 +240,7 @@ proof fn Search.next_move_joins_the_ties<G: Game>(self, position: G, depth: Int,
   prove every at in 0..index {
     @assumption.worth(player, all[at].scores) <= @assumption.worth(player, leading)
   } by {
-    best_is_highest(@assumption, @ties, position, depth + @further, at, index)
+    ties_follow_the_rule(@assumption, @ties, position, depth + @further, at, index)
   }
 
   one_more_option(

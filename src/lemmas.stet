@@ -2,7 +2,8 @@
 
 part of lookahead
 
-// Two sides' scores are limited by how many players they have, and so are everyone else's.
+// The scores of one or two sides are limited by how many players they have, and so are everyone
+// else's. For one side, give it twice.
 proof fn sides_are_limited(
   side_of: [Player],
   first: Player,
@@ -11,11 +12,13 @@ proof fn sides_are_limited(
   each: Range,
   count: Int,
 ) {
-  require first != second, 0 <= count <= scores.size, scores.size == side_of.size
+  require 0 <= count <= scores.size, scores.size == side_of.size
   require every score in scores { each.low <= score <= each.high }
 
-  spec size = side_of[..count].count_of(first) + side_of[..count].count_of(second)
-  spec sum = side_sum(side_of, first, scores, count) + side_sum(side_of, second, scores, count)
+  spec size = side_of[..count].count_of(first)
+    + if first == second { 0 } else { side_of[..count].count_of(second) }
+  spec sum = side_sum(side_of, first, scores, count)
+    + if first == second { 0 } else { side_sum(side_of, second, scores, count) }
 
   claim each.low * size <= sum <= each.high * size
   claim each.low * (count - size) <= scores[..count].sum() - sum <= each.high * (count - size)
@@ -25,25 +28,12 @@ proof fn sides_are_limited(
   }
 }
 
-proof fn side_is_limited(side_of: [Player], side: Player, scores: [Int], each: Range, count: Int) {
-  require 0 <= count <= scores.size, scores.size == side_of.size
-  require every score in scores { each.low <= score <= each.high }
-
-  spec size = side_of[..count].count_of(side)
-  spec sum = side_sum(side_of, side, scores, count)
-
-  claim each.low * size <= sum <= each.high * size
-  claim each.low * (count - size) <= scores[..count].sum() - sum <= each.high * (count - size)
-
-  if count > 0 { side_is_limited(side_of, side, scores, each, count - 1) }
-}
-
 proof fn value_is_limited(bounds: Bounds, aims: Aims, aim: Aim, scores: [Int]) {
   require aims.side_of.size == bounds.player_count, aims.has(aim), bounds.allows(scores)
 
   claim bounds.of_aim(aim).low <= aims.value(aim, scores) <= bounds.of_aim(aim).high
 
-  side_is_limited(aims.side_of, aim.side, scores, bounds.each, scores.size)
+  sides_are_limited(aims.side_of, aim.side, aim.side, scores, bounds.each, scores.size)
 }
 
 proof fn values_are_limited(bounds: Bounds, aims: Aims, first: Aim, second: Aim, scores: [Int]) {
@@ -54,11 +44,9 @@ proof fn values_are_limited(bounds: Bounds, aims: Aims, first: Aim, second: Aim,
 
   claim bounds.of_both(first, second).low <= sum <= bounds.of_both(first, second).high
 
-  side_is_limited(aims.side_of, first.side, scores, bounds.each, scores.size)
-  side_is_limited(aims.side_of, second.side, scores, bounds.each, scores.size)
-  if first.side != second.side {
-    sides_are_limited(aims.side_of, first.side, second.side, scores, bounds.each, scores.size)
-  }
+  value_is_limited(bounds, aims, first, scores)
+  value_is_limited(bounds, aims, second, scores)
+  sides_are_limited(aims.side_of, first.side, second.side, scores, bounds.each, scores.size)
 }
 
 proof fn aim_has_a_range(bounds: Bounds, aims: Aims, aim: Aim) {
@@ -166,33 +154,6 @@ proof fn leader_is_allowed<G: Game>(
     position.after(ties.in_order(position)[best]),
     depth - 1,
   )
-}
-
-// No move is better for the mover's aim than the best one.
-proof fn best_is_highest<G: Game>(
-  assumption: Assumption,
-  ties: Ties,
-  position: G,
-  depth: Int,
-  index: Int,
-  count: Int,
-) {
-  require depth > 0, 0 <= index < count
-
-  spec best = best_index(assumption, ties, position, depth, count)
-
-  claim assumption.worth(
-    position.turn(),
-    ending_after(assumption, ties, position, depth, index).scores(),
-  )
-    <= assumption.worth(
-      position.turn(),
-      ending_after(assumption, ties, position, depth, best).scores(),
-    )
-
-  if index < count - 1 {
-    best_is_highest(assumption, ties, position, depth, index, count - 1)
-  }
 }
 
 proof fn one_more_option<Move: Owned + Copy>(
@@ -457,10 +418,10 @@ proof fn gang_is_worst<G: Game>(
   prove identical(next, position.after(free_ties.in_order(position)[in_free]))
   gang_is_worst(bounds, gang_ties, free_ties, victim, next, depth - 1)
   if position.turn() == victim {
-    best_is_highest(free, free_ties, position, depth, in_free, count)
+    ties_follow_the_rule(free, free_ties, position, depth, in_free, count)
     lone_player(free, victim, ending(free, free_ties, next, depth - 1).scores(), selfish.size)
   } else {
-    best_is_highest(gang, gang_ties, position, depth, in_gang, count)
+    ties_follow_the_rule(gang, gang_ties, position, depth, in_gang, count)
     lone_player(gang, victim, ending(gang, gang_ties, next, depth - 1).scores(), selfish.size)
   }
 }
