@@ -125,7 +125,7 @@ pub fn advise<G: Game>(
   }
 
   search = Search(game, assumption, ties, prune)
-  proof bounds_hold(search.bounds, game.limits(), game, depth)
+  proof bounds_match_limits(search.bounds, game.limits(), game, depth)
   var work = Work.at_fixed_depth()
   search.advice(game, depth, edit work) catch OutOfBudget(_) {
     // No game can get here.
@@ -237,7 +237,7 @@ pub fn advise_within<G: Game>(
       is_advice_for(answer.advice, assumption, ties, game, answer.depth + further)
     }
   } by {
-    bounds_hold(search.bounds, game.limits(), game, answer.depth + further)
+    bounds_match_limits(search.bounds, game.limits(), game, answer.depth + further)
     deeper = Search { ..search, further }
     prove deeper.deepen(game, budget, greatest, round) returns same and identical(same, answer)
   }

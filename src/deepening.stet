@@ -2,20 +2,6 @@
 
 part of lookahead
 
-// Whether it kept to the greatest depth, and gave up only on reaching that or spending the budget.
-spec fn DeepestAdvice.stops_for_a_reason(self, budget: Int, greatest_depth: Int) -> Bool {
-  @depth <= greatest_depth and match @stop {
-    :final => true
-    :greatest_depth => @depth == greatest_depth
-    :out_of_budget => @depth != greatest_depth and @moves_tried == budget
-  }
-}
-
-// Whether a large enough budget, with a round of 1, could have this depth searched.
-spec fn may_try<G: Game>(game: G, greatest_depth: Int, depth: Int) -> Bool {
-  if stops_at(game, greatest_depth) { depth == 0 } else { 1 <= depth <= greatest_depth }
-}
-
 // Searches to the end of each round in turn, and answers from the last search that it finished.
 fn Search.deepen<G: Game>(
   self,

@@ -45,7 +45,7 @@ spec fn Search.has_checked<G: Game>(
 ) -> Bool {
   aim = @aims.aim_of.get(position.turn()) else return false
   is_possible = if best is some(found) {
-    @bounds.allows(found.scores)
+    @bounds.contain(found.scores)
   } else {
     wanted.low == window.low and (count == 0 or @bounds.of_aim(aim).low < window.low)
   }
@@ -55,7 +55,7 @@ spec fn Search.has_checked<G: Game>(
     and wanted.low >= window.low
     and if @sees_all(aim, window) {
       wanted.low == window.low
-        and @bounds.hold_after(position, depth, @ties.in_order(position), count)
+        and @bounds.hold_after_moves(position, depth, @ties.in_order(position), count)
     }
 }
 
@@ -158,9 +158,9 @@ proof fn Search.next_move_is_comparable<G: Game>(self, position: G, depth: Int, 
   claim if @can_trust(position, depth) {
     @can_trust(after, depth - 1)
       and next == @plain_scores(after, depth - 1)
-      and @bounds.allows(next)
-      and @bounds.allows(leading)
-      and @bounds.allows(truth)
+      and @bounds.contain(next)
+      and @bounds.contain(leading)
+      and @bounds.contain(truth)
       and @aims.value(aim, next) == @assumption.worth(player, next)
       and @aims.value(aim, leading) == @assumption.worth(player, leading)
       and @bounds.of_aim(aim).low <= @aims.value(aim, next) <= @bounds.of_aim(aim).high
@@ -172,7 +172,7 @@ proof fn Search.next_move_is_comparable<G: Game>(self, position: G, depth: Int, 
   }
 
   if @can_trust(position, depth) {
-    holds_after(@bounds, @ties, position, reach, index)
+    bounds_reach_each_move(@bounds, @ties, position, reach, index)
     outcome_is_allowed(@bounds, @assumption, @ties, after, reach - 1)
     outcome_is_allowed(@bounds, @assumption, @ties, position, reach)
     leader_is_allowed(@bounds, @assumption, @ties, position, reach, index)

@@ -1,4 +1,5 @@
-// What the package promises, stated for any game. The promises about one call are on `advise`.
+// The terms that the package's promises use, and its laws, which are stated for any game. The
+// promises about one call are on `advise` and `advise_within`, in lookahead.stet.
 
 part of lookahead
 
@@ -56,6 +57,20 @@ pub spec fn keeps_to<G: Game>(position: G, depth: Int, limits: Limits, player_co
 
 pub spec fn keeps_its_word<G: Game>(game: G, depth: Int) -> Bool {
   keeps_to(game, depth, game.limits(), game.scores().size)
+}
+
+// Whether a large enough budget, with a round of 1, could have this depth searched.
+spec fn may_try<G: Game>(game: G, greatest_depth: Int, depth: Int) -> Bool {
+  if stops_at(game, greatest_depth) { depth == 0 } else { 1 <= depth <= greatest_depth }
+}
+
+// Whether it kept to the greatest depth, and gave up only on reaching that or spending the budget.
+spec fn DeepestAdvice.stops_for_a_reason(self, budget: Int, greatest_depth: Int) -> Bool {
+  @depth <= greatest_depth and match @stop {
+    :final => true
+    :greatest_depth => @depth == greatest_depth
+    :out_of_budget => @depth != greatest_depth and @moves_tried == budget
+  }
 }
 
 // This law and `a_gang_never_helps` compare calls that give advice. `advise` itself claims that a
@@ -197,7 +212,7 @@ pub proof fn a_gang_never_helps<G: Game>(
   }
 
   if Search(game, :ganged_up(victim), gang_ties, prune_gang) returns gang {
-    bounds_hold(gang.bounds, game.limits(), game, depth)
+    bounds_match_limits(gang.bounds, game.limits(), game, depth)
     gang_is_worst(gang.bounds, gang_ties, selfish_ties, victim, game, depth)
   }
 }

@@ -29,15 +29,21 @@ proof fn sides_are_limited(
 }
 
 proof fn value_is_limited(bounds: Bounds, aims: Aims, aim: Aim, scores: [Int]) {
-  require aims.side_of.size == bounds.player_count, aims.has(aim), bounds.allows(scores)
+  require aims.side_of.size == bounds.player_count, aims.has(aim), bounds.contain(scores)
 
   claim bounds.of_aim(aim).low <= aims.value(aim, scores) <= bounds.of_aim(aim).high
 
   sides_are_limited(aims.side_of, aim.side, aim.side, scores, bounds.each, scores.size)
 }
 
-proof fn values_are_limited(bounds: Bounds, aims: Aims, first: Aim, second: Aim, scores: [Int]) {
-  require aims.side_of.size == bounds.player_count, bounds.allows(scores)
+proof fn sum_of_values_is_limited(
+  bounds: Bounds,
+  aims: Aims,
+  first: Aim,
+  second: Aim,
+  scores: [Int],
+) {
+  require aims.side_of.size == bounds.player_count, bounds.contain(scores)
   require aims.has(first), aims.has(second), first != second
 
   spec sum = aims.value(first, scores) + aims.value(second, scores)
@@ -95,15 +101,23 @@ proof fn value_is_worth(aims: Aims, assumption: Assumption, player: Player, scor
   claim aims.value(aims.aim_of[player], scores) == assumption.worth(player, scores)
 }
 
-proof fn holds_after<G: Game>(bounds: Bounds, ties: Ties, position: G, depth: Int, index: Int) {
+// If the bounds hold for a position, they hold after any of its moves.
+proof fn bounds_reach_each_move<G: Game>(
+  bounds: Bounds,
+  ties: Ties,
+  position: G,
+  depth: Int,
+  index: Int,
+) {
   require bounds.hold_for(position, depth), depth > 0, 0 <= index < position.moves().size
 
   claim bounds.hold_for(position.after(ties.in_order(position)[index]), depth - 1)
 }
 
-proof fn holds_before<G: Game>(bounds: Bounds, ties: Ties, position: G, depth: Int) {
+// If they hold after all of a real player's moves, they hold for the position.
+proof fn bounds_cover_the_position<G: Game>(bounds: Bounds, ties: Ties, position: G, depth: Int) {
   require not stops_at(position, depth), 0 <= position.turn() < bounds.player_count
-  require bounds.hold_after(position, depth, ties.in_order(position), position.moves().size)
+  require bounds.hold_after_moves(position, depth, ties.in_order(position), position.moves().size)
 
   claim bounds.hold_for(position, depth)
 }
@@ -118,7 +132,7 @@ proof fn outcome_is_allowed<G: Game>(
   require bounds.hold_for(position, depth)
   decreases depth
 
-  claim bounds.allows(ending(assumption, ties, position, depth).scores())
+  claim bounds.contain(ending(assumption, ties, position, depth).scores())
 
   if not stops_at(position, depth) {
     best = best_index(assumption, ties, position, depth, position.moves().size)
@@ -145,7 +159,7 @@ proof fn leader_is_allowed<G: Game>(
 
   spec best = best_index(assumption, ties, position, depth, count)
 
-  claim bounds.allows(ending_after(assumption, ties, position, depth, best).scores())
+  claim bounds.contain(ending_after(assumption, ties, position, depth, best).scores())
 
   outcome_is_allowed(
     bounds,
@@ -314,7 +328,7 @@ proof fn ceiling_stands<G: Game>(
   require aims.side_of.size == bounds.player_count, bounds.hold_for(position, depth)
   require aims.express(assumption)
   require depth > 0, 0 < seen <= count <= position.moves().size
-  require not ties.can_overturn(aim), bounds.allows(leader)
+  require not ties.can_overturn(aim), bounds.contain(leader)
   require aims.value(aim, leader) >= bounds.of_aim(aim).high
 
   claim best_index(assumption, ties, position, depth, count) == best
@@ -335,7 +349,7 @@ proof fn ceiling_stands<G: Game>(
   }
 }
 
-proof fn bounds_hold<G: Game>(bounds: Bounds, limits: Limits, position: G, depth: Int) {
+proof fn bounds_match_limits<G: Game>(bounds: Bounds, limits: Limits, position: G, depth: Int) {
   require bounds.express(limits)
   decreases depth
 
@@ -346,7 +360,7 @@ proof fn bounds_hold<G: Game>(bounds: Bounds, limits: Limits, position: G, depth
       bounds.hold_for(position.after(move), depth - 1)
         == keeps_to(position.after(move), depth - 1, limits, bounds.player_count)
     } by {
-      bounds_hold(bounds, limits, position.after(move), depth - 1)
+      bounds_match_limits(bounds, limits, position.after(move), depth - 1)
     }
   }
 }

@@ -45,7 +45,7 @@ fn Bounds.new(limits: Limits, player_count: Size) -> Bounds fails Problem {
 }
 
 fn Bounds.check(self, scores: [Int]) fails Problem {
-  claim succeeds == @allows(scores)
+  claim succeeds == @contain(scores)
   claim never fails :budget_too_small(_)
 
   if scores.size != @player_count { fail :wrong_score_count(scores) }

@@ -17,7 +17,7 @@ fn Search.advice<G: Game>(self, game: G, depth: Depth, edit work: Work) -> Advic
 
   claim if succeeds {
     (@prune or @bounds.hold_for(game, depth))
-      and @bounds.allows(result.scores)
+      and @bounds.contain(result.scores)
       and every step in result.line { 0 <= step.player < @bounds.player_count }
   }
 
@@ -137,7 +137,7 @@ fn Search.choose<G: Game>(
   for index, move in moves {
     invariant work.follows(old work, ran_out: false), wanted.high == @bounds.of_aim(aim).high
     invariant if not @prune {
-      @sees_all(aim, wanted) and @bounds.hold_after(position, depth, moves, index)
+      @sees_all(aim, wanted) and @bounds.hold_after_moves(position, depth, moves, index)
     }
 
     invariant if @must_agree(position, depth, work) {
@@ -171,7 +171,7 @@ fn Search.choose<G: Game>(
     best_at = index
   }
 
-  proof if not @prune { holds_before(@bounds, @ties, position, depth) }
+  proof if not @prune { bounds_cover_the_position(@bounds, @ties, position, depth) }
   var outcome = best else panic("no outcome is worth less than the limits allow")
   outcome.path.push(best_at)
   Choice { tied, outcome }

@@ -44,7 +44,7 @@ spec fn Bounds.express(self, limits: Limits) -> Bool {
     and @total.high == limits.greatest_total(@player_count)
 }
 
-spec fn Bounds.allows(self, scores: [Int]) -> Bool {
+spec fn Bounds.contain(self, scores: [Int]) -> Bool {
   scores.size == @player_count
     and (every score in scores { @each.low <= score <= @each.high })
     and @total.low <= scores.sum() <= @total.high
@@ -76,7 +76,7 @@ spec fn Aims.express(self, assumption: Assumption) -> Bool {
 spec fn Bounds.hold_for<G: Game>(self, position: G, depth: Int) -> Bool {
   decreases depth
 
-  if stops_at(position, depth) { return @allows(position.scores()) }
+  if stops_at(position, depth) { return @contain(position.scores()) }
   0 <= position.turn() < @player_count
     and every move in position.moves() { @hold_for(position.after(move), depth - 1) }
 }
@@ -97,7 +97,7 @@ spec fn path_to_ending<G: Game>(
 }
 
 // Whether the bounds hold after each of the first `count` moves.
-spec fn Bounds.hold_after<G: Game>(
+spec fn Bounds.hold_after_moves<G: Game>(
   self,
   position: G,
   depth: Int,
@@ -182,7 +182,7 @@ spec fn Search.is_checked_verdict<G: Game>(
   verdict: Verdict,
 ) -> Bool {
   (if @sees_all(aim, window) { @bounds.hold_for(position, depth) }) and match verdict {
-    :exact(outcome) => @bounds.allows(outcome.scores)
+    :exact(outcome) => @bounds.contain(outcome.scores)
     :below => @bounds.of_aim(aim).low < window.low
     :above => @bounds.of_aim(aim).high > window.high
   }

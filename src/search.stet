@@ -112,7 +112,7 @@ fn Search.probe<G: Game>(
 
   proof if @can_trust(position, depth) {
     outcome_is_allowed(@bounds, @assumption, @ties, position, depth + @further)
-    values_are_limited(@bounds, @aims, asker, aim, @plain_scores(position, depth))
+    sum_of_values_is_limited(@bounds, @aims, asker, aim, @plain_scores(position, depth))
   }
 
   // What's too good for this player leaves too little for the asker, and the other way round.
@@ -190,7 +190,7 @@ fn Search.best_outcome<G: Game>(
     }
   }
 
-  proof if @sees_all(aim, window) { holds_before(@bounds, @ties, position, depth) }
+  proof if @sees_all(aim, window) { bounds_cover_the_position(@bounds, @ties, position, depth) }
   var outcome = best else return :below
   outcome.path.push(best_at)
   :exact(outcome)
