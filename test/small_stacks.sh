@@ -4,33 +4,21 @@
 set -e
 mkdir -p tmp
 cat > tmp/small_stacks.stet <<'END_STET'
-import lookahead { Budget, Game, Player, Problem, Round }
-
-// Each player in turn can walk on, for one more point each, or end the game with nothing.
-data Walk<Board: Owned + Copy> { board: Board, steps: Int = 0, has_left: Bool = false }
-
-Walk<Board: Owned + Copy> is Game {
-  fn moves(self) -> List<Int> { if @has_left { [] } else { [0, 1] } }
-  fn turn(self) -> Player { @steps % 3 }
-  fn scores(self) -> List<Int> { List.filled(3, if @has_left { 0 } else { @steps }) }
-
-  fn after(self, move: Int) -> Walk<Board> {
-    Walk { ..copy self, steps: @steps + 1, has_left: move == 1 }
-  }
-}
+import lookahead { Budget, Depth, Problem, Round }
+import /tests/walk { Walk, walk }
 
 export fn spend(budget: Budget, round: Round) -> Text fails Problem {
-  answer = lookahead.advise_within(Walk { board: 0 }, budget, :selfish, :first_listed, round: round)
+  answer = lookahead.advise_within(walk(), budget, :selfish, :first_listed, round: round)
   "{answer.stop.name} {answer.depth} {answer.advice.scores} {answer.moves_tried}"
 }
 
-fn line_length<Board: Owned + Copy>(board: Board, depth: Size) -> Int fails Problem {
+fn line_length<Board: Owned + Copy>(board: Board, depth: Depth) -> Int fails Problem {
   lookahead.advise(Walk { board }, depth, :selfish, :first_listed).line.size
 }
 
-export fn with_list(depth: Size) -> Int fails Problem { line_length(List.filled(361, 0), depth) }
-export fn with_array(depth: Size) -> Int fails Problem { line_length([0; 361], depth) }
-export fn with_large_array(depth: Size) -> Int fails Problem { line_length([0; 3610], depth) }
+export fn with_list(depth: Depth) -> Int fails Problem { line_length(List.filled(361, 0), depth) }
+export fn with_array(depth: Depth) -> Int fails Problem { line_length([0; 361], depth) }
+export fn with_large_array(depth: Depth) -> Int fails Problem { line_length([0; 3610], depth) }
 END_STET
 
 # Takes the target, and the lines that README.md promises there: most, and with the large array.

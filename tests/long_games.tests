@@ -1,20 +1,6 @@
 // Games that go on for longer than a budget should look, unless it's told to.
 import lookahead { Budget, DeepestAdvice, Depth, Game, Player, Round, advise, advise_within }
-
-// Each player in turn can walk on, for one more point each, or end the game with nothing.
-data Walk { length: Int? = none, steps: Int = 0, has_left: Bool = false }
-
-Walk is Game {
-  fn moves(self) -> List<Int> {
-    if @has_left or @steps == @length { [] } else { [0, 1] }
-  }
-
-  fn after(self, move: Int) -> Walk { Walk { ..self, steps: @steps + 1, has_left: move == 1 } }
-  fn turn(self) -> Player { @steps % 3 }
-  fn scores(self) -> List<Int> {
-    List.filled(3, if @has_left { 0 } else { @steps })
-  }
-}
+import ./walk { Walk, walk }
 
 // It never ends, and nobody scores. The first turn has two moves, and each later one has `width`.
 data Fork { width: Size, steps: Int = 0 }
@@ -41,7 +27,7 @@ fn deepest<G: Game>(
 test "with no greatest depth, a budget stops at 240" {
   (budget, round, moves_tried) =
     each((2_000_000, 1, 115_440), (500_000, 3, 38_803), (500_000, 7, 17_588))
-  answer = deepest(Walk {}, budget, round: round)
+  answer = deepest(walk(), budget, round: round)
   expect answer.stop == :greatest_depth and answer.depth == 240
   expect answer.advice.scores == [240, 240, 240] and answer.moves_tried == moves_tried
 }
@@ -59,38 +45,32 @@ test "forced moves don't carry a large budget past 240" {
 }
 
 test "a greatest depth or a fixed depth that's given can be past 240" {
-  answer = deepest(Walk {}, 2_000_000, greatest_depth: each(5000, Int.max_value()))
+  answer = deepest(walk(), 2_000_000, greatest_depth: each(5000, Int.max_value()))
   expect answer.stop == :out_of_budget and answer.depth == 999
   expect answer.advice.scores == [999, 999, 999]
-  expect advise(Walk {}, 1000, :selfish, :first_listed).scores == [1000, 1000, 1000]
+  expect advise(walk(), 1000, :selfish, :first_listed).scores == [1000, 1000, 1000]
 }
 
 test "a game of 240 moves is seen to its end, and a longer one only with a greatest depth" {
-  within = deepest(Walk { length: 240 }, 2_000_000)
+  within = deepest(walk(length: 240), 2_000_000)
   expect within.stop == :final and within.depth == 240
-  beyond = deepest(Walk { length: 241 }, 2_000_000)
+  beyond = deepest(walk(length: 241), 2_000_000)
   expect beyond.stop == :greatest_depth and beyond.depth == 240
-  allowed = deepest(Walk { length: 241 }, 2_000_000, greatest_depth: 5000)
+  allowed = deepest(walk(length: 241), 2_000_000, greatest_depth: 5000)
   expect allowed.stop == :final and allowed.depth == 241
 }
 
-// A walk that panics if it's taken past 240 steps. The bits of `exits` say where it can be left.
-data Cliff { exits: u64, steps: Int = 0, has_left: Bool = false }
+// A walk that panics if it's taken past 240 steps.
+data Cliff { path: Walk<Int> }
 
 Cliff is Game {
-  fn moves(self) -> List<Int> {
-    if @has_left { return [] }
-    if (@exits >> (@steps % 64)) & 1 == 1 { [0, 1] } else { [0] }
-  }
+  fn moves(self) -> List<Int> { @path.moves() }
+  fn turn(self) -> Player { @path.turn() }
+  fn scores(self) -> List<Int> { @path.scores() }
 
   fn after(self, move: Int) -> Cliff {
-    if @steps == 240 { panic("it looked more than 240 moves ahead") }
-    Cliff { ..self, steps: @steps + 1, has_left: move == 1 }
-  }
-
-  fn turn(self) -> Player { @steps % 3 }
-  fn scores(self) -> List<Int> {
-    List.filled(3, if @has_left { 0 } else { @steps })
+    if @path.steps == 240 { panic("it looked more than 240 moves ahead") }
+    Cliff { path: @path.after(move) }
   }
 }
 
@@ -103,7 +83,7 @@ test "no budget or round tries a move past 240, even in a search that it doesn't
   round: Round,
   prune: Bool,
 ) {
-  game = Cliff { exits }
+  game = Cliff { path: Walk { ..walk(), exits } }
   answer = advise_within(game, budget, :selfish, :first_listed, prune, round: round)
   expect answer == advise_within(game, budget, :selfish, :first_listed, prune, 240, round)
 }
