@@ -2,49 +2,8 @@ import lookahead {
   Alternative, Budget, DeepestAdvice, Depth, Game, Limits, Player, Round, Stop, advise,
   advise_within,
 }
+import ./games { Sticks, Treadmill, bold, gamble, safe, sticks, within }
 import ./trees { Tree, end, fork, limited, moves_of }
-
-// The game in README.md.
-data Sticks { left: Int, player: Player = 0 }
-
-Sticks is Game {
-  fn moves(self) -> List<Int> { [1, 2].filter(count => count <= @left) }
-  fn turn(self) -> Player { @player }
-
-  fn after(self, count: Int) -> Sticks { Sticks { left: @left - count, player: (@player + 1) % 3 } }
-
-  fn scores(self) -> List<Int> {
-    var scores = List.filled(3, 0)
-    if @left == 0 { scores[(@player + 2) % 3] = 1 }
-    scores
-  }
-
-  fn limits(self) -> Limits { Limits { lowest: 0, highest_total: 1 } }
-}
-
-fn sticks(
-  left: Int,
-  budget: Budget,
-  greatest_depth: Depth? = none,
-  round: Round = 1,
-) -> DeepestAdvice<Int> {
-  advise_within(Sticks { left }, budget, :selfish, :hurt(1), prune: true, greatest_depth, round)
-}
-
-const safe = 0
-const bold = 1
-
-// Player 0 can end the game with 3 for everyone, or be bold. Two forced moves follow that, and the
-// scores are `first`, `second` and `last` along the way.
-fn trap(first: [Int], second: [Int], last: [Int]) -> Tree {
-  later = Tree { player: 2, estimate: second, branches: [end(last)] }
-  game = fork(0, [end([3, 3, 3]), Tree { player: 1, estimate: first, branches: [later] }])
-  limited(game, Limits { lowest: 0, highest: 9 })
-}
-
-fn deepest(game: Tree, budget: Budget, greatest_depth: Size? = none) -> DeepestAdvice<Int> {
-  advise_within(game, budget, :selfish, :first_listed, greatest_depth: greatest_depth)
-}
 
 test "the advice is final once the whole game is in view" {
   greatest_depth: Size? = each(none, 5, 1 << 56)
@@ -76,21 +35,21 @@ test "so it does as a greatest depth, even if the round is that large too" {
 }
 
 test "a trap is seen only from far enough ahead, whatever the starting scores" {
-  game = Tree { ..trap([5, 2, 2], [5, 2, 2], [0, 4, 5]), estimate: each([0, 0, 0], [50, 2, 2]) }
-  far = deepest(game, 1000)
+  game = Tree { ..gamble([5, 2, 2], [5, 2, 2], [0, 4, 5]), estimate: each([0, 0, 0], [50, 2, 2]) }
+  far = within(game, 1000)
   expect far.stop == :final and far.depth == 3
   expect far.advice.move() == safe and far.advice.scores == [3, 3, 3]
-  near = deepest(game, 1000, greatest_depth: 2)
+  near = within(game, 1000, greatest_depth: 2)
   expect near.stop == :greatest_depth and near.depth == 2
   expect near.advice.move() == bold and near.advice.scores == [5, 2, 2]
 }
 
 test "a line that ends the game isn't enough to be final" {
-  game = trap([1, 2, 2], [1, 2, 2], [9, 0, 0])
-  near = deepest(game, 1000, greatest_depth: 2)
+  game = gamble([1, 2, 2], [1, 2, 2], [9, 0, 0])
+  near = within(game, 1000, greatest_depth: 2)
   expect near.stop == :greatest_depth
   expect near.advice.move() == safe and near.advice.scores == [3, 3, 3]
-  far = deepest(game, 1000)
+  far = within(game, 1000)
   expect far.stop == :final and far.depth == 3
   expect far.advice.move() == bold and far.advice.scores == [9, 0, 0]
 }
@@ -99,9 +58,9 @@ test "it isn't final if the depth cut short only the hunt for kingmakers" {
   // Player 1 can't do better than 9, so the line is found with no look at their second move.
   reply = fork(1, [end([5, 9, 0]), fork(2, [end([0, 9, 5])])])
   game = limited(fork(0, [end([3, 3, 3]), reply]), Limits { lowest: 0, highest: 9 })
-  near = deepest(game, 1000, greatest_depth: 2)
+  near = within(game, 1000, greatest_depth: 2)
   expect near.stop == :greatest_depth and near.advice.kingmakers.is_empty()
-  far = deepest(game, 1000)
+  far = within(game, 1000)
   expect far.stop == :final and far.advice.kingmakers.size == 1
 }
 
@@ -113,9 +72,9 @@ test "a game that's over is final at depth 0, with no budget" {
 }
 
 test "an answer for depth 0 holds the starting scores to the limits" {
-  game = Tree { ..trap([5, 2, 2], [5, 2, 2], [0, 4, 5]), estimate: [50, 2, 2] }
-  expect deepest(game, 1000, greatest_depth: 0) fails :outside_limits([50, 2, 2])
-  expect deepest(Tree { ..game, branches: [] }, 1000) fails :outside_limits([50, 2, 2])
+  game = Tree { ..gamble([5, 2, 2], [5, 2, 2], [0, 4, 5]), estimate: [50, 2, 2] }
+  expect within(game, 1000, greatest_depth: 0) fails :outside_limits([50, 2, 2])
+  expect within(Tree { ..game, branches: [] }, 1000) fails :outside_limits([50, 2, 2])
 }
 
 test "it stops at the greatest depth" {
@@ -151,7 +110,7 @@ test "a request that makes no sense gets its own failure, whatever the budget" {
   expect advise_within(game, budget, :teams([[0], [0]]), :hurt(1)) fails :in_two_teams(0)
   expect advise_within(game, budget, :mixed([]), :hurt(1)) fails :wrong_stance_count(0)
   impossible = limited(fork(0, [end([0, 0, 0])]), Limits { lowest: 1, highest: 0 })
-  expect deepest(impossible, budget) fails :impossible_limits
+  expect within(impossible, budget) fails :impossible_limits
 }
 
 test "a greatest depth of 0 needs no budget" {
@@ -161,8 +120,8 @@ test "a greatest depth of 0 needs no budget" {
 }
 
 test "the limits have to hold at every depth that's tried" {
-  game = trap([5, 2, 2], [50, 2, 2], [0, 4, 5])
-  expect deepest(game, 1000) fails :outside_limits([50, 2, 2])
+  game = gamble([5, 2, 2], [50, 2, 2], [0, 4, 5])
+  expect within(game, 1000) fails :outside_limits([50, 2, 2])
   expect advise(game, 1, :selfish, :first_listed).move() == bold
   expect advise(game, 3, :selfish, :first_listed).move() == safe
 }
@@ -170,31 +129,16 @@ test "the limits have to hold at every depth that's tried" {
 test "a mistake that the unfinished search meets is a failure" {
   // Depth 1 takes three moves, and depth 2 would take five more.
   bad_score = fork(0, [Tree { ..fork(1, [end([1])]), estimate: [5, 0, 0] }, end([3, 3, 3])])
-  expect deepest(bad_score, 4).depth == 1
-  expect deepest(bad_score, 5) fails :wrong_score_count([1])
+  expect within(bad_score, 4).depth == 1
+  expect within(bad_score, 5) fails :wrong_score_count([1])
   bad_turn = fork(0, [fork(7, [end([5, 0, 0])]), end([3, 3, 3])])
-  expect deepest(bad_turn, 3).depth == 1
-  expect deepest(bad_turn, 4) fails :no_such_player(7)
-  expect deepest(bad_turn.branches[0], 0) fails :no_such_player(7)
-}
-
-// Each player in turn has one move, for ever.
-data Treadmill { player: Player }
-
-Treadmill is Game {
-  fn moves(self) -> List<Int> { [0] }
-  fn after(self, _move: Int) -> Treadmill { Treadmill { player: (@player + 1) % 3 } }
-  fn turn(self) -> Player { @player }
-  fn scores(self) -> List<Int> { [0, 0, 0] }
-}
-
-fn treadmill(budget: Budget, round: Round = 1) -> DeepestAdvice<Int> {
-  game = Treadmill { player: 0 }
-  advise_within(game, budget, :selfish, :first_listed, greatest_depth: 1_000_000, round: round)
+  expect within(bad_turn, 3).depth == 1
+  expect within(bad_turn, 4) fails :no_such_player(7)
+  expect within(bad_turn.branches[0], 0) fails :no_such_player(7)
 }
 
 test "forced moves count, so a game that never ends runs out of budget" {
-  answer = treadmill(1_000_000)
+  answer = within(Treadmill {}, 1_000_000, greatest_depth: 1_000_000)
   expect answer.stop == :out_of_budget and answer.moves_tried == 1_000_000
   expect answer.depth >= 1413 and answer.advice.line.size == answer.depth
 }
@@ -227,10 +171,10 @@ test "a round can be longer than the game" {
 }
 
 test "a trap is seen in whole rounds, unless the greatest depth stops short of it" {
-  game = trap([5, 2, 2], [5, 2, 2], [0, 4, 5])
-  far = advise_within(game, 1000, :selfish, :first_listed, round: 2)
+  game = gamble([5, 2, 2], [5, 2, 2], [0, 4, 5])
+  far = within(game, 1000, round: 2)
   expect far.stop == :final and far.advice.move() == safe and far.advice.scores == [3, 3, 3]
-  near = advise_within(game, 1000, :selfish, :first_listed, greatest_depth: 2, round: 3)
+  near = within(game, 1000, greatest_depth: 2, round: 3)
   expect near.stop == :greatest_depth and near.depth == 2
   expect near.advice.move() == bold and near.advice.scores == [5, 2, 2]
 }
@@ -245,7 +189,7 @@ test "depth 0 needs no budget, whatever the round" {
 }
 
 test "rounds get further in a game that never ends" {
-  answer = treadmill(1_000_000, round: 3)
+  answer = within(Treadmill {}, 1_000_000, greatest_depth: 1_000_000, round: 3)
   expect answer.stop == :out_of_budget and answer.moves_tried == 1_000_000
   expect answer.depth >= 2445 and answer.depth % 3 == 0 and answer.advice.line.size == answer.depth
 }
@@ -267,28 +211,24 @@ test "a budget that can't finish a round gets depth 1, and is refused only if it
 }
 
 test "a bad estimate is a failure at depth 1 or the end of a round, and isn't seen in between" {
-  early = trap([50, 2, 2], [5, 2, 2], [0, 4, 5])
-  expect advise_within(early, 1000, :selfish, :first_listed, round: 3) fails :outside_limits([
-    50, 2, 2,
-  ])
-  late = trap([5, 2, 2], [50, 2, 2], [0, 4, 5])
-  expect advise_within(late, 1000, :selfish, :first_listed, round: 2) fails :outside_limits([
-    50, 2, 2,
-  ])
-  expect advise_within(late, 1000, :selfish, :first_listed, round: 3).advice.move() == safe
+  early = gamble([50, 2, 2], [5, 2, 2], [0, 4, 5])
+  expect within(early, 1000, round: 3) fails :outside_limits([50, 2, 2])
+  late = gamble([5, 2, 2], [50, 2, 2], [0, 4, 5])
+  expect within(late, 1000, round: 2) fails :outside_limits([50, 2, 2])
+  expect within(late, 1000, round: 3).advice.move() == safe
 }
 
 test "a bad score that's met before the budget runs out is the failure, even at depth 1" {
   endings = fork(0, [end([3, 3, 3]), end([50, 0, 0]), end([1, 1, 1])])
   game = limited(endings, Limits { lowest: 0, highest: 9 })
-  expect deepest(game, 1) fails :budget_too_small(1)
-  expect deepest(game, 2) fails :outside_limits([50, 0, 0])
+  expect within(game, 1) fails :budget_too_small(1)
+  expect within(game, 2) fails :outside_limits([50, 0, 0])
 }
 
 test "wrong limits can give final advice, if the scores that break them are pruned" {
   reply = fork(1, [end([0, 9, 0]), end([8, 10, 0])])
   game = limited(fork(0, [end([3, 3, 3]), reply]), Limits { lowest: 0, highest: 9 })
-  answer = deepest(game, 1000)
+  answer = within(game, 1000)
   expect answer.stop == :final and answer.depth == 2 and answer.moves_tried == 7
   expect answer.advice.scores == [3, 3, 3]
   expect advise_within(game, 1000, :selfish, :first_listed, prune: false) fails :outside_limits([
@@ -299,7 +239,7 @@ test "wrong limits can give final advice, if the scores that break them are prun
 test "on one budget, a gang's search can go deeper than a selfish one, and expect more" {
   promising = Tree { ..fork(1, [end([9, 0, 0])]), estimate: [1, 0, 0] }
   game = fork(0, [promising, fork(1, List.filled(5, end([0, 0, 0])))])
-  selfish = deepest(game, 10)
+  selfish = within(game, 10)
   expect selfish.stop == :out_of_budget and selfish.depth == 1 and selfish.moves_tried == 10
   expect selfish.advice.scores == [1, 0, 0]
   ganged_up = advise_within(game, 10, :ganged_up(0), :first_listed)
@@ -317,7 +257,7 @@ test "depth 1 is paid for before the first round is" {
 test "final advice is reported at the depth that was searched, even far past the game's end" {
   (greatest_depth, depth): (Depth?, Depth) = each((none, 240), (5000, 1000))
   game = fork(0, [fork(1, [fork(2, [end([1, 2, 3])])])])
-  answer = advise_within(game, 100, :selfish, :first_listed, prune: true, greatest_depth, 1000)
+  answer = within(game, 100, greatest_depth, round: 1000)
   expect answer.stop == :final and answer.depth == depth and answer.moves_tried == 4
   expect answer.advice.scores == [1, 2, 3]
 }

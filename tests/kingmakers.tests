@@ -36,8 +36,8 @@ test "a tie off the line isn't reported" {
 }
 
 test "a player is indifferent by their aim, and their own score isn't someone else's" {
-  own_score = fork(1, [end([2, 0, 7]), end([2, 9, 7])])
-  expect advise(own_score, 1, :ganged_up(0), :first_listed).kingmakers == []
+  costly = fork(1, [end([2, 0, 7]), end([2, 9, 7])])
+  expect advise(costly, 1, :ganged_up(0), :first_listed).kingmakers == []
 
   split = fork(0, [end([6, 0, 1]), end([2, 4, 1])])
   advice = advise(split, 1, :teams([[0, 1]]), :first_listed)

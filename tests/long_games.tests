@@ -1,62 +1,41 @@
 // Games that go on for longer than a budget should look, unless it's told to.
 import lookahead { Budget, DeepestAdvice, Depth, Game, Player, Round, advise, advise_within }
+import ./games { Treadmill, within }
 import ./walk { Walk, walk }
-
-// It never ends, and nobody scores. The first turn has two moves, and each later one has `width`.
-data Fork { width: Size, steps: Int = 0 }
-
-Fork is Game {
-  fn moves(self) -> List<Int> {
-    List.filled_by(if @steps == 0 { 2 } else { @width }, move => move)
-  }
-
-  fn after(self, _move: Int) -> Fork { Fork { ..self, steps: @steps + 1 } }
-  fn turn(self) -> Player { @steps % 3 }
-  fn scores(self) -> List<Int> { [0, 0, 0] }
-}
-
-fn deepest<G: Game>(
-  game: G,
-  budget: Budget,
-  greatest_depth: Depth? = none,
-  round: Round = 1,
-) -> DeepestAdvice<G.Move> {
-  advise_within(game, budget, :selfish, :first_listed, prune: true, greatest_depth, round)
-}
 
 test "with no greatest depth, a budget stops at 240" {
   (budget, round, moves_tried) =
     each((2_000_000, 1, 115_440), (500_000, 3, 38_803), (500_000, 7, 17_588))
-  answer = deepest(walk(), budget, round: round)
+  answer = within(walk(), budget, round: round)
   expect answer.stop == :greatest_depth and answer.depth == 240
   expect answer.advice.scores == [240, 240, 240] and answer.moves_tried == moves_tried
 }
 
 test "a round that's too long for the stack still leaves a move" {
-  answer = deepest(Fork { width: 2 }, 200_000, round: 200_000)
+  answer = within(Treadmill { first_moves: 2, later_moves: 2 }, 200_000, round: 200_000)
   expect answer.stop == :out_of_budget and answer.depth == 1
   expect answer.advice.move() == 0 and answer.moves_tried == 200_000
 }
 
 test "forced moves don't carry a large budget past 240" {
-  answer = deepest(Fork { width: 1 }, 30_000_000, round: 1000)
+  answer = within(Treadmill { first_moves: 2 }, 30_000_000, round: 1000)
   expect answer.stop == :greatest_depth and answer.depth == 240
   expect answer.advice.line.size == 240 and answer.moves_tried == 723
 }
 
 test "a greatest depth or a fixed depth that's given can be past 240" {
-  answer = deepest(walk(), 2_000_000, greatest_depth: each(5000, Int.max_value()))
+  answer = within(walk(), 2_000_000, greatest_depth: each(5000, Int.max_value()))
   expect answer.stop == :out_of_budget and answer.depth == 999
   expect answer.advice.scores == [999, 999, 999]
   expect advise(walk(), 1000, :selfish, :first_listed).scores == [1000, 1000, 1000]
 }
 
 test "a game of 240 moves is seen to its end, and a longer one only with a greatest depth" {
-  within = deepest(walk(length: 240), 2_000_000)
-  expect within.stop == :final and within.depth == 240
-  beyond = deepest(walk(length: 241), 2_000_000)
+  inside = within(walk(length: 240), 2_000_000)
+  expect inside.stop == :final and inside.depth == 240
+  beyond = within(walk(length: 241), 2_000_000)
   expect beyond.stop == :greatest_depth and beyond.depth == 240
-  allowed = deepest(walk(length: 241), 2_000_000, greatest_depth: 5000)
+  allowed = within(walk(length: 241), 2_000_000, greatest_depth: 5000)
   expect allowed.stop == :final and allowed.depth == 241
 }
 

@@ -1,7 +1,7 @@
 // Plants mistakes in random games, and checks that the search refuses each one that it meets.
 import lookahead { Limits, Problem, advise }
 import random { Rng }
-import ./trees { Tree, limited }
+import ./trees { Tree, final_scores, limited }
 import ./trials { Trial, games_per_seed, random_limits, random_trial }
 
 // The moves from the start to a random position at which the search could stop.
@@ -34,12 +34,6 @@ fn is_within(limits: Limits, scores: [Int]) -> Bool {
   scores.all(score => limits.lowest <= score <= limits.highest)
     and scores.sum() >= (limits.lowest_total else Int.min_value())
     and scores.sum() <= (limits.highest_total else Int.max_value())
-}
-
-// The scores of every position at which the search could stop.
-fn final_scores(tree: Tree, depth: Int) -> List<List<Int>> {
-  if depth == 0 or tree.branches.is_empty() { return [tree.estimate] }
-  tree.branches.flat_map(branch => final_scores(branch, depth - 1))
 }
 
 // A pruned search may miss a mistake, but only if it's off the line and makes no difference at all.
@@ -79,8 +73,8 @@ test "wrong scores are refused wherever they're met" (seed: u64) {
     if path.is_empty() { continue }
 
     // No search could make use of an empty list of scores, so this shows whether it looks there.
-    trap = changed_at(trial.tree, path, position => position.estimate = [])
-    is_met = refusal(trial, trap, prune: true) is not none
+    blanked = changed_at(trial.tree, path, position => position.estimate = [])
+    is_met = refusal(trial, blanked, prune: true) is not none
     for count in [trial.players - 1, trial.players, trial.players + 1] {
       scores = List.filled_by(count, _ => rng.below(17) - 4)
       if count == trial.players and is_within(trial.tree.promise, scores) { continue }

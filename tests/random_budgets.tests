@@ -7,16 +7,6 @@ import ./trials { Trial, games_per_seed, random_limits, random_long_trial, rando
 
 const ample = Int.max_value()
 
-fn deepest(
-  trial: Trial,
-  prune: Bool,
-  budget: Int,
-  greatest_depth: Size? = none,
-  round: Round = 1,
-) -> DeepestAdvice<Int> {
-  advise_within(trial.tree, budget, trial.assumption, trial.ties, prune, greatest_depth, round)
-}
-
 // The longest way that the game could go.
 fn height(tree: Tree) -> Int { tree.branches.map(branch => 1 + height(branch)).max() else 0 }
 
@@ -30,7 +20,7 @@ test "final advice comes by the end of the game, and no greater depth changes it
 ) {
   var rng = random.new(seed)
   for trial in [random_trial(edit rng), random_long_trial(edit rng)] {
-    answer = deepest(trial, prune, ample)
+    answer = trial.within(prune, ample)
     expect answer.stop == :final and answer.depth <= height(trial.tree)
     for depth in answer.depth..=height(trial.tree) {
       expect forecast_of(answer.advice) == forecast(trial.tree, depth, trial.assumption, trial.ties)
@@ -41,12 +31,12 @@ test "final advice comes by the end of the game, and no greater depth changes it
 test "a budget gets the advice of the last depth that it can pay for" (seed: u64, prune: Bool) {
   var rng = random.new(seed)
   trial = random_trial(edit rng)
-  for depth in 1..deepest(trial, prune, ample).depth {
-    cost = deepest(trial, prune, ample, depth).moves_tried
-    next = deepest(trial, prune, ample, depth + 1)
-    expect deepest(trial, prune, next.moves_tried, depth + 1) == next
+  for depth in 1..trial.within(prune, ample).depth {
+    cost = trial.within(prune, ample, depth).moves_tried
+    next = trial.within(prune, ample, depth + 1)
+    expect trial.within(prune, next.moves_tried, depth + 1) == next
     for budget in [cost, cost + rng.below(next.moves_tried - cost), next.moves_tried - 1] {
-      answer = deepest(trial, prune, budget)
+      answer = trial.within(prune, budget)
       expect answer.stop == :out_of_budget and answer.depth == depth
       expect answer.moves_tried == budget
       expect_its_depths_advice(trial, prune, answer)
@@ -60,10 +50,10 @@ test "depth 1 takes at most twice the legal moves, and less than it takes is ref
 ) {
   var rng = random.new(seed)
   trial = random_trial(edit rng)
-  answer = deepest(trial, prune, 2 * trial.tree.branches.size, greatest_depth: 1)
+  answer = trial.within(prune, 2 * trial.tree.branches.size, greatest_depth: 1)
   expect answer.depth == min(1, height(trial.tree))
   for budget in 0..answer.moves_tried {
-    expect deepest(trial, prune, budget) fails :budget_too_small(budget)
+    expect trial.within(prune, budget) fails :budget_too_small(budget)
   }
 }
 
@@ -77,11 +67,11 @@ test "wrong limits give the first failure of any depth, or else that depth's adv
     trial.tree = limited(trial.tree, random_limits(edit rng, trial.players))
     for depth in 1..=trial.depth {
       advice = advise(trial.tree, depth, trial.assumption, trial.ties, prune) catch problem {
-        expect deepest(trial, prune, ample) fails problem
+        expect trial.within(prune, ample) fails problem
         break
       }
 
-      expect deepest(trial, prune, ample, depth).advice == advice
+      expect trial.within(prune, ample, depth).advice == advice
     }
   }
 }
@@ -103,14 +93,14 @@ test "a round never loses a whole round of depth, or the move, that the same bud
 
   // These are the least budgets for each depth without a round, and the ones just short of them.
   for depth in 1..=height(trial.tree) {
-    cost = deepest(trial, prune, ample, depth).moves_tried
+    cost = trial.within(prune, ample, depth).moves_tried
     for budget in [cost - 1, cost] {
-      without = deepest(trial, prune, budget, greatest_depth) catch problem {
-        expect deepest(trial, prune, budget, greatest_depth, round) fails problem
+      without = trial.within(prune, budget, greatest_depth) catch problem {
+        expect trial.within(prune, budget, greatest_depth, round) fails problem
         continue
       }
 
-      answer = deepest(trial, prune, budget, greatest_depth, round)
+      answer = trial.within(prune, budget, greatest_depth, round)
       expect answer.depth >= without.depth / round * round and answer.advice.move() is not none
       expect without.stop == :out_of_budget or answer.stop == without.stop
       expect_its_depths_advice(trial, prune, answer)
@@ -130,8 +120,8 @@ fn stages(trial: Trial, prune: Bool, greatest_depth: Size?, round: Round) -> Lis
     if depth != 1 and depth % round != 0 and depth != greatest_depth { continue }
 
     // Past the depth at which advice is final, a search costs what it does there.
-    reached = deepest(trial, prune, ample, depth)
-    cost += reached.moves_tried - deepest(trial, prune, ample, reached.depth - 1).moves_tried
+    reached = trial.within(prune, ample, depth)
+    cost += reached.moves_tried - trial.within(prune, ample, reached.depth - 1).moves_tried
     if reached.stop == :final or depth == greatest_depth {
       found.push(Stage { depth, cost, stop: reached.stop })
       return found
@@ -153,7 +143,7 @@ test "a budget gets the last round that it can pay for, and pays nothing for the
   for index, stage in all {
     most = if all.get(index + 1) is some(next) { next.cost - 1 } else { ample }
     for budget in [stage.cost, most] {
-      answer = deepest(trial, prune, budget, greatest_depth, round)
+      answer = trial.within(prune, budget, greatest_depth, round)
       expect answer.depth == stage.depth and answer.stop == stage.stop
       expect answer.moves_tried == if stage.stop == :out_of_budget { budget } else { stage.cost }
       expect_its_depths_advice(trial, prune, answer)
@@ -168,7 +158,7 @@ test "final advice comes by the round that covers the game, and is the advice fo
   var rng = random.new(seed)
   for trial in [random_trial(edit rng), random_long_trial(edit rng)] {
     (round, longest) = (random_round(edit rng, trial), height(trial.tree))
-    answer = deepest(trial, prune, ample, round: round)
+    answer = trial.within(prune, ample, round: round)
     expect answer.stop == :final and answer.depth < longest + round
     expect forecast_of(answer.advice) == forecast(trial.tree, longest, trial.assumption, trial.ties)
     expect_its_depths_advice(trial, prune, answer)

@@ -27,3 +27,9 @@ pub fn fork(player: Player, branches: [Tree]) -> Tree {
 pub fn limited(tree: Tree, limits: Limits) -> Tree { Tree { ..tree, promise: limits } }
 
 pub fn moves_of(advice: Advice<Int>) -> List<Int> { advice.line.map(step => step.move) }
+
+// The scores of every position at which the search could stop.
+pub fn final_scores(tree: Tree, depth: Int) -> List<List<Int>> {
+  if depth == 0 or tree.branches.is_empty() { return [tree.estimate] }
+  tree.branches.flat_map(branch => final_scores(branch, depth - 1))
+}

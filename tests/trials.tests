@@ -1,5 +1,7 @@
 // Makes up random games and valid requests. Scores have few values, so ties are common.
-import lookahead { Assumption, Limits, Player, Stance, Ties }
+import lookahead {
+  Assumption, Budget, DeepestAdvice, Depth, Limits, Player, Round, Stance, Ties, advise_within,
+}
 import random { Rng }
 import ./model { forecast }
 import ./trees { Tree, limited }
@@ -7,6 +9,17 @@ import ./trees { Tree, limited }
 pub const games_per_seed = 20
 
 pub data Trial { tree: Tree, players: Int, depth: Int, assumption: Assumption, ties: Ties }
+
+// The trial's request under a budget, in place of its depth.
+pub fn Trial.within(
+  self,
+  prune: Bool,
+  budget: Budget,
+  greatest_depth: Depth? = none,
+  round: Round = 1,
+) -> DeepestAdvice<Int> {
+  advise_within(@tree, budget, @assumption, @ties, prune, greatest_depth, round)
+}
 
 // Shares out points one at a time, often to the same player, so that scores reach the limits.
 fn random_scores(edit rng: Rng, players: Int, limits: Limits) -> List<Int> {
@@ -80,7 +93,7 @@ fn random_assumption(edit rng: Rng, players: Int) -> Assumption {
   }
 }
 
-fn own_score(mover: Player, scores: [Int]) -> Int { scores[mover] }
+pub fn own_score(mover: Player, scores: [Int]) -> Int { scores[mover] }
 
 pub fn random_ties(edit rng: Rng, players: Int) -> Ties {
   match rng.below(5) {

@@ -1,25 +1,20 @@
 // Lost pruning leaves the advice right, so only the amount of work can show it.
 import lookahead { Assumption, Limits, Player, Ties, advise }
 import random
-import ./trees { Tree, limited }
-import ./trials { Trial, games_per_seed, random_long_trial, random_tree, random_trial }
+import ./trees { Tree, final_scores, limited }
+import ./trials { Trial, games_per_seed, own_score, random_long_trial, random_tree, random_trial }
 
 const six_points = Limits { lowest: 0, highest: 6, lowest_total: 6, highest_total: 6 }
 
-// How many positions the search could stop at. A plain search scores each of them once.
-fn count_endings(tree: Tree, depth: Int) -> Int {
-  if depth == 0 or tree.branches.is_empty() { return 1 }
-  tree.branches.sum(branch => count_endings(branch, depth - 1))
-}
-
-// One pass finds the line, and a second is allowed for the ties along it.
+// A plain search scores each position that it could stop at once. Here one pass finds the line, and
+// a second is allowed for the ties along it.
 test "no game takes more than twice the work of a plain search" (seed: u64) {
   var rng = random.new(seed)
   for trial in [random_trial(edit rng), random_long_trial(edit rng)] {
     Trial { tree, depth, assumption, ties, .. } = trial
     for prune in [true, false] {
       advice = advise(tree, depth, assumption, ties, prune)
-      expect advice.positions_scored <= 2 * count_endings(tree, depth)
+      expect advice.positions_scored <= 2 * final_scores(tree, depth).size
     }
   }
 }
@@ -66,8 +61,6 @@ test "a gang, or two teams with a fixed total, take no more work than alpha-beta
     expect gang.positions_scored <= most and teams.positions_scored <= most
   }
 }
-
-fn own_score(mover: Player, scores: [Int]) -> Int { scores[mover] }
 
 // The work on a fixed set of games, under each kind of tie rule.
 fn work(assumption: Assumption) -> List<Int> {
