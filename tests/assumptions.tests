@@ -6,6 +6,9 @@ fn deal() -> Tree {
   fork(0, [end([3, 3, 3]), fork(1, [end([5, 5, 0]), end([0, 2, 9])])])
 }
 
+// Player 0 ends the game, and the others never move.
+fn choice() -> Tree { fork(0, [end([9, 0, 0]), end([0, 5, 5])]) }
+
 test "a selfish player trusts a deal, and one who fears a gang doesn't" {
   expect advise(deal(), 2, :selfish, :first_listed).scores == [5, 5, 0]
   expect advise(deal(), 2, :ganged_up(0), :first_listed).scores == [3, 3, 3]
@@ -21,6 +24,11 @@ test "a player gives up points for their team" {
   expect advise(deal(), 2, :teams([[0, 1, 2]]), :first_listed).scores == [0, 2, 9]
 }
 
+test "a repeated member counts once, and an empty team is ignored" {
+  game = fork(0, [end([3, 0, 0]), end([0, 4, 0])])
+  expect advise(game, 1, :teams([[], [0, 0, 1]]), :first_listed).move() == 1
+}
+
 test "stances can be mixed" {
   expect moves_of(advise(deal(), 2, :mixed([:selfish, :hostile_to(0), :selfish]), :first_listed))
     == [0]
@@ -32,6 +40,15 @@ test "hostility to a player in a team is hostility to the team" {
   game = fork(0, [end([0, 1, 9]), end([0, 4, 4])])
   expect advise(game, 1, :mixed([:hostile_to(1), :selfish, :selfish]), :first_listed).move() == 0
   expect advise(game, 1, :mixed([:hostile_to(1), :team(-7), :team(-7)]), :first_listed).move() == 1
+}
+
+test "players may be hostile to anyone else, even to each other" {
+  stances: List<Stance> = each(
+    [Stance.selfish, Stance.hostile_to(0), Stance.hostile_to(0)].list(),
+    [Stance.hostile_to(1), Stance.hostile_to(0), Stance.selfish].list(),
+  )
+
+  expect advise(choice(), 1, :mixed(stances), :first_listed).scores == [9, 0, 0]
 }
 
 test "the largest and smallest scores can be added and negated" {
@@ -57,14 +74,6 @@ test "each player has exactly one stance" {
   expect advise(deal(), 2, :mixed([:selfish, :selfish]), :first_listed) fails :wrong_stance_count(2)
 }
 
-test "a repeated member counts once, and an empty team is ignored" {
-  game = fork(0, [end([3, 0, 0]), end([0, 4, 0])])
-  expect advise(game, 1, :teams([[], [0, 0, 1]]), :first_listed).move() == 1
-}
-
-// Player 0 ends the game, and the others never move.
-fn choice() -> Tree { fork(0, [end([9, 0, 0]), end([0, 5, 5])]) }
-
 test "a player who's hostile to themselves is refused, at any depth or budget" {
   (stances, named) = each(
     (List.filled(3, Stance.hostile_to(0)), 0),
@@ -86,15 +95,6 @@ test "the failure names the first such player, whatever the others' stances" {
   } else {
     expect advise(choice(), 1, :mixed(stances), :first_listed).move() is not none
   }
-}
-
-test "players may be hostile to anyone else, even to each other" {
-  stances: List<Stance> = each(
-    [Stance.selfish, Stance.hostile_to(0), Stance.hostile_to(0)].list(),
-    [Stance.hostile_to(1), Stance.hostile_to(0), Stance.selfish].list(),
-  )
-
-  expect advise(choice(), 1, :mixed(stances), :first_listed).scores == [9, 0, 0]
 }
 
 test "a request with several mistakes is refused for the first, and its tie rule comes first" {

@@ -63,3 +63,6 @@ pub Treadmill is Game {
   fn turn(self) -> Player { @steps % 3 }
   fn scores(self) -> List<Int> { [0, 0, 0] }
 }
+
+// The compiler would refuse a constant that didn't fit, so this is read at run time.
+pub fn largest_whole_number() -> Int { "9223372036854775807".to_int() else panic("it's an Int") }

@@ -1,9 +1,9 @@
 // Compares the package with the model on random trees.
-import lookahead { advise }
+import lookahead { Round, advise, advise_within }
 import random { Rng }
 import ./model { forecast, forecast_of }
-import ./trees { Tree }
-import ./trials { Trial, games_per_seed, random_long_trial, random_ties, random_trial }
+import ./trees { Tree, height }
+import ./trials { Trial, ample, games_per_seed, random_long_trial, random_ties, random_trial }
 
 fn expect_the_models_advice(trial: Trial) {
   Trial { tree, depth, assumption, ties, .. } = trial
@@ -39,6 +39,22 @@ test "they're the model's with the largest and smallest scores too" (seed: u64) 
   var rng = random.new(seed)
   trial = random_trial(edit rng)
   expect_the_models_advice(Trial { ..trial, tree: with_extreme_scores(edit rng, trial.tree) })
+}
+
+// This is the caller's idea of a depth, so it doesn't come from the package's types.
+type WholeNumber = Int where it >= 0
+
+test "every whole number is a depth or a greatest depth, and gets the advice for that far" (
+  seed: u64,
+  depth: WholeNumber,
+  round: Round,
+) {
+  var rng = random.new(seed)
+  Trial { tree, assumption, ties, .. } = random_trial(edit rng)
+  expected = forecast(tree, min(depth, height(tree)), assumption, ties)
+  expect forecast_of(advise(tree, depth, assumption, ties)) == expected
+  answer = advise_within(tree, ample, assumption, ties, greatest_depth: depth, round: round)
+  expect forecast_of(answer.advice) == expected and answer.depth <= depth
 }
 
 test "nobody does better against a gang than among selfish players" (seed: u64) {

@@ -1,5 +1,7 @@
 import lookahead { Step, advise }
+import ./games { Sticks, largest_whole_number }
 import ./trees { Tree, end, fork, moves_of }
+import ./walk { walk }
 
 fn three_turns() -> Tree {
   fork(0, [
@@ -22,6 +24,17 @@ test "estimates are used where the depth runs out" {
 
 test "a depth past the end of the game costs nothing" {
   expect advise(three_turns(), 1 << 56, :selfish, :first_listed).scores == [4, 4, 2]
+}
+
+test "the largest whole number, as a depth, means to the end" {
+  advice = advise(Sticks { left: 5 }, largest_whole_number(), :selfish, :hurt(1))
+  expect moves_of(advice) == [1, 1, 1, 2] and advice.scores == [1, 0, 0]
+  expect advice.kingmakers.map(found => (found.player, found.step)) == [(1, 1)]
+}
+
+test "a line can be a thousand moves long, whether or not the game ends there" {
+  advice = advise(each(walk(length: 1000), walk()), 1000, :selfish, :first_listed)
+  expect advice.line.size == 1000 and advice.scores == [1000, 1000, 1000]
 }
 
 test "a player may move twice in a row" {

@@ -33,3 +33,6 @@ pub fn final_scores(tree: Tree, depth: Int) -> List<List<Int>> {
   if depth == 0 or tree.branches.is_empty() { return [tree.estimate] }
   tree.branches.flat_map(branch => final_scores(branch, depth - 1))
 }
+
+// The longest way that the game could go.
+pub fn height(tree: Tree) -> Int { tree.branches.map(branch => 1 + height(branch)).max() else 0 }

@@ -1,12 +1,16 @@
 // Makes up random games and valid requests. Scores have few values, so ties are common.
 import lookahead {
-  Assumption, Budget, DeepestAdvice, Depth, Limits, Player, Round, Stance, Ties, advise_within,
+  Assumption, Budget, DeepestAdvice, Depth, Limits, Player, Round, Stance, Ties, advise,
+  advise_within,
 }
 import random { Rng }
 import ./model { forecast }
 import ./trees { Tree, limited }
 
 pub const games_per_seed = 20
+
+// A budget that never runs out.
+pub const ample = Int.max_value()
 
 pub data Trial { tree: Tree, players: Int, depth: Int, assumption: Assumption, ties: Ties }
 
@@ -19,6 +23,10 @@ pub fn Trial.within(
   round: Round = 1,
 ) -> DeepestAdvice<Int> {
   advise_within(@tree, budget, @assumption, @ties, prune, greatest_depth, round)
+}
+
+pub fn expect_its_depths_advice(trial: Trial, prune: Bool, answer: DeepestAdvice<Int>) {
+  expect answer.advice == advise(trial.tree, answer.depth, trial.assumption, trial.ties, prune)
 }
 
 // Shares out points one at a time, often to the same player, so that scores reach the limits.

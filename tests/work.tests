@@ -1,8 +1,9 @@
 // Lost pruning leaves the advice right, so only the amount of work can show it.
-import lookahead { Assumption, Limits, Player, Ties, advise }
+import lookahead { Assumption, Limits, Ties, advise }
 import random
 import ./trees { Tree, final_scores, limited }
 import ./trials { Trial, games_per_seed, own_score, random_long_trial, random_tree, random_trial }
+import ./walk { walk }
 
 const six_points = Limits { lowest: 0, highest: 6, lowest_total: 6, highest_total: 6 }
 
@@ -17,6 +18,12 @@ test "no game takes more than twice the work of a plain search" (seed: u64) {
       expect advice.positions_scored <= 2 * final_scores(tree, depth).size
     }
   }
+}
+
+test "a long line isn't searched all over again at each of its moves" {
+  // This game can end in 1,001 ways.
+  advice = advise(walk(length: 1000), 1000, :selfish, :first_listed)
+  expect advice.positions_scored <= 2 * 1001
 }
 
 // The textbook search, in which player 0 raises their own score and everyone else lowers it.
