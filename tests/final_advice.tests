@@ -1,10 +1,10 @@
 // When a budget stops because no greater depth could change its advice.
-import lookahead { Alternative, DeepestAdvice, Limits, advise_within }
+import lookahead { Alternative, DeepestAdvice, Depth, Limits, advise_within }
 import ./games { bold, gamble, safe, sticks, within }
 import ./trees { Tree, end, fork, limited, moves_of }
 
 test "the advice is final once the whole game is in view" {
-  greatest_depth: Size? = each(none, 5, 1 << 56)
+  greatest_depth: Depth? = each(none, 5, Int.max_value())
   budget = each(10_000, Int.max_value())
   DeepestAdvice { advice, depth, stop, .. } = sticks(5, budget, greatest_depth)
   expect stop == :final and 4 <= depth <= 5
@@ -15,7 +15,7 @@ test "the advice is final once the whole game is in view" {
 }
 
 test "a game that's over is final at depth 0, with no budget" {
-  greatest_depth: Size? = each(none, 0, 3)
+  greatest_depth: Depth? = each(none, 0, 3)
   answer = sticks(0, 0, greatest_depth)
   expect answer.stop == :final and answer.depth == 0 and answer.moves_tried == 0
   expect answer.advice.move() is none and answer.advice.scores == [0, 0, 1]

@@ -1,5 +1,5 @@
 // Compares deepening by rounds with deepening one move at a time, on random trees.
-import lookahead { Round, Stop }
+import lookahead { Depth, Round, Stop }
 import random { Rng }
 import ./model { forecast, forecast_of }
 import ./trees { height }
@@ -8,7 +8,7 @@ import ./trials { Trial, ample, expect_its_depths_advice, random_long_trial, ran
 // Rounds, and greatest depths, that fall short of the end of the game, on it and past it.
 fn random_round(edit rng: Rng, trial: Trial) -> Round { 1 + rng.below(height(trial.tree) + 2) }
 
-fn random_greatest_depth(edit rng: Rng, trial: Trial) -> Size? {
+fn random_greatest_depth(edit rng: Rng, trial: Trial) -> Depth? {
   if rng.below(2) == 0 { none } else { 1 + rng.below(height(trial.tree) + 2) }
 }
 
@@ -42,7 +42,7 @@ test "a round never loses a whole round of depth, or the move, that the same bud
 data Stage { depth: Int, cost: Int, stop: Stop }
 
 // Goes through the depths one at a time with no round, and pays only for those that aren't skipped.
-fn stages(trial: Trial, prune: Bool, greatest_depth: Size?, round: Round) -> List<Stage> {
+fn stages(trial: Trial, prune: Bool, greatest_depth: Depth?, round: Round) -> List<Stage> {
   var found = List<Stage>(), depth = 0, cost = 0
   loop {
     depth += 1

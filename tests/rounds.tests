@@ -27,7 +27,7 @@ test "rounds get further in a game that never ends" {
 }
 
 test "a budget that can't finish a round gets depth 1, and is refused only if it can't finish that" {
-  (round, greatest_depth): (Round, Size?) = (each(2, 3, Int.max_value()), each(none, 2))
+  (round, greatest_depth): (Round, Depth?) = (each(2, 3, Int.max_value()), each(none, 2))
   answer = sticks(10, 4, greatest_depth, round)
   expect answer.stop == :out_of_budget and answer.depth == 1 and answer.moves_tried == 4
   expect answer.advice.move() == 1 and answer.advice.scores == [0, 0, 0]
@@ -69,8 +69,10 @@ test "a gamble is seen to fail in whole rounds, unless the greatest depth stops 
 }
 
 test "a round can be longer than the game" {
-  round = each(3, 1000, 1 << 56, Int.max_value())
-  greatest_depth: Size? = each(none, 1 << 56)
+  // The first round can end before the greatest depth, on it or after it, even at the top of an
+  // Int.
+  round = each(3, 1000, Int.max_value() - 1, Int.max_value())
+  greatest_depth: Depth? = each(none, Int.max_value() - 1)
   DeepestAdvice { advice, depth, stop, .. } = sticks(5, 10_000, greatest_depth, round)
   expect stop == :final and advice == advise(Sticks { left: 5 }, depth, :selfish, :hurt(1))
   expect moves_of(advice) == [1, 1, 1, 2] and advice.scores == [1, 0, 0]

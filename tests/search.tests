@@ -23,7 +23,7 @@ test "estimates are used where the depth runs out" {
 }
 
 test "a depth past the end of the game costs nothing" {
-  expect advise(three_turns(), 1 << 56, :selfish, :first_listed).scores == [4, 4, 2]
+  expect advise(three_turns(), Int.max_value(), :selfish, :first_listed).scores == [4, 4, 2]
 }
 
 test "the largest whole number, as a depth, means to the end" {
