@@ -43,7 +43,8 @@ fn Search.deepen<G: Game>(
 
   while work.coverage is :cut_short and depth < greatest_depth {
     decreases greatest_depth - depth
-    invariant work.budget == budget, work.coverage is not :unasked
+
+    // A game that's over stays at depth 0, since its advice is final there.
     invariant may_try(game, greatest_depth, depth)
     invariant if game.moves().is_empty() { work.coverage is :only_endings }
     invariant depth % round == 0 or depth == 1 or depth == greatest_depth

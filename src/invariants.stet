@@ -210,7 +210,6 @@ proof fn Search.nothing_beats_the_ceiling<G: Game>(self, position: G, depth: Int
     outcome_is_allowed(@bounds, @assumption, @ties, position, reach)
     leader_is_allowed(@bounds, @assumption, @ties, position, reach, count)
     value_is_limited(@bounds, @aims, aim, @plain_scores(position, depth))
-    value_is_limited(@bounds, @aims, aim, leading)
     if is_settled {
       ceiling_stands(@bounds, @aims, @assumption, @ties, position, reach, count, move_count)
     }

@@ -50,6 +50,7 @@ proof fn sum_of_values_is_limited(
 
   claim bounds.of_both(first, second).low <= sum <= bounds.of_both(first, second).high
 
+  // Each value is limited by itself, and the two sides are limited together.
   value_is_limited(bounds, aims, first, scores)
   value_is_limited(bounds, aims, second, scores)
   sides_are_limited(aims.side_of, first.side, second.side, scores, bounds.each, scores.size)
